@@ -1,0 +1,121 @@
+// The rules of shunting: what stands where, and what each move does to it.
+//
+// The lead is on the left, and the sidings fan out to the right. The engine is always at the left
+// end of its train, so every list of cars runs from the engine's side toward the buffer stop.
+
+// Two cars of one kind are interchangeable. A spare is a car that today's train doesn't need.
+pub table Car | letter: Str | title: Str {
+  boxcar      | "B"         | "boxcar"
+  coal        | "C"         | "coal hopper"
+  grain       | "G"         | "grain car"
+  logs        | "L"         | "log car"
+  tanker      | "T"         | "tanker"
+  van         | "V"         | "brake van"
+  spare       | "·"         | "spare"
+}
+
+// The parts of a yard that never change. Room is counted in cars, and the engine needs none.
+pub data Layout {
+  lead_room: Size,
+  siding_rooms: List<Size>,
+  order: List<Car>,  // The departing train.
+}
+
+pub data Cars {
+  train: List<Car>,  // Coupled behind the engine.
+  sidings: List<List<Car>>,
+}
+
+pub type Move = throw_switches(siding: Size) | push_in | couple | uncouple | pull_out
+
+pub type Refusal =
+  | finished
+  | no_such_siding
+  | switches_occupied
+  | already_in_siding
+  | already_on_lead
+  | couple_on_lead
+  | nothing_to_couple
+  | uncouple_on_lead
+  | nothing_to_uncouple
+  | siding_full
+  | lead_too_short
+
+pub type Yard {
+  pub readonly layout: Layout,
+  pub readonly cars: Cars,
+  pub readonly route: Size,  // The siding that the switches are set for.
+  pub readonly is_pushed_in: Bool,
+}
+  claim @route < @cars.sidings.size == @layout.siding_rooms.size
+
+  // No track is overfilled. A train that has pushed in may be longer than the lead.
+  claim every at, siding in @cars.sidings { siding.size <= @layout.siding_rooms[at] }
+  claim @is_pushed_in or @cars.train.size <= @layout.lead_room
+
+// Returns a yard whose engine waits alone on the lead, or none if the cars don't fit the sidings.
+pub fn Yard.of(take layout: Layout, take sidings: List<List<Car>>) -> Yard? {
+  if sidings.is_empty() or sidings.size != layout.siding_rooms.size { return none }
+  for at, siding in sidings {
+    if siding.size > layout.siding_rooms[at] { return none }
+  }
+
+  Yard { layout, cars: Cars { train: [], sidings }, route: 0, is_pushed_in: false }
+}
+
+// The cars that stand in the siding that the switches are set for.
+pub fn Yard.standing(self) -> [Car] { @cars.sidings[@route] }
+
+pub fn Yard.is_finished(self) -> Bool { @cars.train == @layout.order }
+
+// Returns why the move can't be made, or none if it can.
+pub fn Yard.refusal(self, move: Move) -> Refusal? {
+  if @is_finished() { return :finished }
+  match move {
+    :throw_switches(siding) if siding >= @cars.sidings.size => :no_such_siding
+    :throw_switches(_) if @is_pushed_in => :switches_occupied
+    :push_in if @is_pushed_in => :already_in_siding
+    :couple if not @is_pushed_in => :couple_on_lead
+    :couple if @standing().is_empty() => :nothing_to_couple
+    :uncouple if @cars.train.is_empty() => :nothing_to_uncouple
+    :uncouple if not @is_pushed_in => :uncouple_on_lead
+    :uncouple if @standing().size >= @layout.siding_rooms[@route] => :siding_full
+    :pull_out if not @is_pushed_in => :already_on_lead
+    :pull_out if @cars.train.size > @layout.lead_room => :lead_too_short
+    else => none
+  }
+}
+
+// Returns the yard after a move. One that's refused leaves it as it was.
+pub fn Yard.after(self, move: Move) -> Yard {
+  claim result.layout == @layout
+  claim if @refusal(move) is not none { result == self }
+
+  // Cars never pass through each other, vanish or appear: those on the engine's track keep their
+  // order, and those on the other tracks aren't touched.
+  claim result.cars.train + result.cars.sidings[@route] == @cars.train + @cars.sidings[@route]
+  claim every at, siding in @cars.sidings { at == @route or result.cars.sidings[at] == siding }
+
+  if @refusal(move) is not none { return self }
+  var cars = @cars, route = @route, is_pushed_in = @is_pushed_in
+  match move {
+    :throw_switches(siding) => route = siding
+    :push_in => is_pushed_in = true
+    :couple => cars.train.append(replace(edit cars.sidings[route], []))
+    :uncouple => {
+      last = cars.train.pop() else panic("an engine alone can't uncouple")
+      cars.sidings[route].insert(0, last)
+    }
+    :pull_out => is_pushed_in = false
+  }
+
+  Yard { layout: @layout, cars, route, is_pushed_in }
+}
+
+// Reads cars from their letters, as in "BT·". A dot also stands for a spare.
+pub fn cars_of(letters: Str) -> List<Car> {
+  letters.char_list().map(letter => {
+    if letter == '.' { return Car.spare }
+    Car.all.first_where(car => car.letter == "{letter}") else panic("no car has that letter")
+  })
+}
