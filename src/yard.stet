@@ -112,6 +112,15 @@ pub fn Yard.after(self, move: Move) -> Yard {
   Yard { layout: @layout, cars, route, is_pushed_in }
 }
 
+pub fn Yard.after_all(self, moves: [Move]) -> Yard {
+  var yard = self
+  for move in moves { yard = yard.after(move) }
+  yard
+}
+
+// The score. Only coupling counts.
+pub fn couplings(moves: [Move]) -> Size { moves.count(move => move is :couple) }
+
 // Reads cars from their letters, as in "BT·". A dot also stands for a spare.
 pub fn cars_of(letters: Str) -> List<Car> {
   letters.char_list().map(letter => {

@@ -1,0 +1,49 @@
+import ./yard { Layout, Refusal, cars_of }
+
+type Step = make(Move) | throw_to(Siding) | undo
+type Siding = Size where it < 3
+
+fn new_game() -> Game {
+  layout = Layout { lead_room: 2, siding_rooms: [3, 2, 2], order: cars_of("BTC") }
+  Game.new(Yard.of(layout, [cars_of("C.T"), cars_of("B."), []]) else panic("the cars fit"))
+}
+
+test "only couplings count" {
+  var game = new_game()
+  for move in [Move.push_in, :couple, :uncouple, :couple, :uncouple, :pull_out] { game.play(move) }
+  expect game.couplings() == 2
+}
+
+test "a refused coupling costs nothing" {
+  var game = new_game()
+  expect game.play(:couple) fails Refusal.couple_on_lead
+  expect game == new_game()
+}
+
+test "there's nothing to undo at the start" {
+  var game = new_game()
+  expect game.undo() is none and game == new_game()
+}
+
+test "undo puts back the cars and the count, however far it goes" (steps: List<Step>) {
+  var game = new_game(), earlier = List<Game>()
+  for step in steps {
+    move = match step {
+      :make(move) => move
+      :throw_to(siding) => Move.throw_switches(siding)
+      :undo => {
+        _ = game.undo()
+        expect game == (earlier.pop() else new_game())
+        continue
+      }
+    }
+
+    before = game
+    game.play(move) catch _ {
+      expect game == before
+      continue
+    }
+
+    earlier.push(before)
+  }
+}
