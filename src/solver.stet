@@ -1,0 +1,147 @@
+// Works out the fewest couplings that finish a yard, from every arrangement that its cars can
+// reach. The search goes by trips and not by single moves, which leaves far fewer to visit.
+import ./yard { Cars, Layout, Yard }
+
+// A visit to a siding, after which the engine has `keep` cars.
+pub data Trip { siding: Size, keep: Size }
+
+// What it takes to finish. Trips are free, and only break ties, so that no route dawdles. The
+// fields are narrow because the search's speed depends on how many of these fit in the cache.
+data Effort { couplings: u16, trips: u16 }
+
+Effort is Ordered
+
+// A trip that leads to the arrangement at position `to`.
+data Link { to: u32, couplings: u16 }
+
+// Every arrangement that trips can reach, and the links from each.
+data Graph { arrangements: Set<Cars>, links: List<List<Link>> }
+
+pub type Solution {
+  pub readonly start: Yard,
+  arrangements: Set<Cars>,
+  efforts: List<Effort>,  // One for each arrangement.
+}
+
+// Settles a yard whose engine is on the lead. Returns none unless it can be finished from every
+// arrangement that it can reach.
+pub fn solve(take start: Yard) -> Solution? {
+  require not start.is_pushed_in
+
+  Graph { arrangements, links } = explore(start.layout, start.cars)
+  var efforts = arrangements.map(cars => effort_before_search(start.layout, cars))
+  while improve(edit efforts, links) {}
+
+  var settled = List<Effort>()
+  for effort in efforts { settled.push(try effort) }
+  Solution { start, arrangements, efforts: settled }
+}
+
+// The fewest couplings that finish the yard from a position that was reached from the start.
+pub fn Solution.fewest_couplings(self, yard: Yard) -> Size {
+  require yard.layout == @start.layout
+
+  var fewest: Size? = none
+  for trip in trips_into(yard.layout, yard.cars, yard.route) {
+    couplings = @effort_by(yard.cars, trip).couplings
+    if fewest is some(known) and known <= couplings { continue }
+    fewest = Size(couplings)
+  }
+
+  fewest else panic("a train can always get back out of a siding")
+}
+
+// What it takes to finish, if this trip comes first.
+fn Solution.effort_by(self, cars: Cars, trip: Trip) -> Effort {
+  at = @arrangements.position(after_trip(cars, trip)) else panic("the search reached everything")
+  if trip.keep == cars.train.size { return @efforts[at] }
+  @efforts[at].plus_trip(couplings_for(cars, trip))
+}
+
+fn Effort.plus_trip(self, couplings: u16) -> Effort {
+  Effort { couplings: @couplings + couplings, trips: @trips + 1 }
+}
+
+// A trip has to leave no more than the siding holds, and then either pull out or finish the yard.
+fn is_possible(layout: Layout, cars: Cars, trip: Trip) -> Bool {
+  standing = cars.sidings[trip.siding]
+  left = cars.train.size + standing.size - trip.keep
+  if left < 0 or left > layout.siding_rooms[trip.siding] { return false }
+  trip.keep <= layout.lead_room
+    or (trip.keep == layout.order.size and (cars.train + standing)[..trip.keep] == layout.order)
+}
+
+// Returns the possible trips into a siding, which may include one that changes nothing.
+fn trips_into(layout: Layout, cars: Cars, siding: Size) -> List<Trip> {
+  var trips = List<Trip>()
+  for keep in 0..cars.train.size + cars.sidings[siding].size + 1 {
+    trip = Trip { siding, keep }
+    if is_possible(layout, cars, trip) { trips.push(trip) }
+  }
+
+  trips
+}
+
+fn after_trip(cars: Cars, trip: Trip) -> Cars {
+  var after = cars
+  after.train.extend(cars.sidings[trip.siding])
+  after.sidings[trip.siding] = after.train.split_off(trip.keep)
+  after
+}
+
+// Leaving cars is free, and one coupling picks up any number of them.
+fn couplings_for(cars: Cars, trip: Trip) -> u16 {
+  if trip.keep > cars.train.size { 1 } else { 0 }
+}
+
+fn explore(layout: Layout, start: Cars) -> Graph {
+  var arrangements = Set.of([start]), links = List<List<Link>>()
+  while links.size < arrangements.size {
+    cars = copy arrangements.key_at(links.size)
+    links.push(links_from(layout, cars, edit arrangements))
+  }
+
+  Graph { arrangements, links }
+}
+
+// Adds any new arrangements that the links lead to.
+fn links_from(layout: Layout, cars: Cars, edit arrangements: Set<Cars>) -> List<Link> {
+  var links = List<Link>()
+  if cars.train == layout.order { return links }
+  for siding in 0..cars.sidings.size {
+    for trip in trips_into(layout, cars, siding) {
+      if trip.keep == cars.train.size { continue }
+      to = position_or_add(edit arrangements, after_trip(cars, trip))
+      links.push(Link { to: u32(to), couplings: couplings_for(cars, trip) })
+    }
+  }
+
+  links
+}
+
+fn position_or_add(edit arrangements: Set<Cars>, take cars: Cars) -> Size {
+  if arrangements.position(cars) is some(at) { return at }
+  _ = arrangements.add(cars)
+  arrangements.size - 1
+}
+
+fn effort_before_search(layout: Layout, cars: Cars) -> Effort? {
+  if cars.train == layout.order { Effort { couplings: 0, trips: 0 } } else { none }
+}
+
+// Lowers each effort to the best that one of its links offers, and returns whether any changed.
+// Finished arrangements tend to be found late, so going backward takes fewer rounds.
+fn improve(edit efforts: List<Effort?>, links: [List<Link>]) -> Bool {
+  var has_improved = false
+  for at in reverse 0..links.size {
+    for link in links[at] {
+      rest = efforts[link.to] else continue
+      effort = rest.plus_trip(link.couplings)
+      if efforts[at] is some(known) and known <= effort { continue }
+      efforts[at] = effort
+      has_improved = true
+    }
+  }
+
+  has_improved
+}

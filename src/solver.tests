@@ -1,0 +1,109 @@
+import ./yard { Car, Move, cars_of }
+
+fn yard_of(lead_room: Size, take siding_rooms: List<Size>, order: Str, sidings: [Str]) -> Yard {
+  layout = Layout { lead_room, siding_rooms, order: cars_of(order) }
+  Yard.of(layout, sidings.map(cars_of)) else panic("the cars fit")
+}
+
+fn par_of(start: Yard) -> Size? { (try solve(start)).fewest_couplings(start) }
+
+fn all_moves(yard: Yard) -> List<Move> {
+  var moves: List<Move> = [:push_in, :couple, :uncouple, :pull_out]
+  for siding in 0..yard.cars.sidings.size { moves.push(:throw_switches(siding)) }
+  moves
+}
+
+// The model knows nothing of trips. It tries the player's own moves: all that's free, then one
+// coupling, then all that's free again, and so on.
+fn model_fewest_couplings(start: Yard) -> Size? {
+  var seen = Set<Yard>(), pending: List<Yard> = [start], couplings = 0
+  while not pending.is_empty() {
+    var coupled = List<Yard>()
+    while pending.pop() is some(yard) {
+      if yard.is_finished() { return couplings }
+      if not seen.add(yard) { continue }
+      for move in all_moves(yard) {
+        if move is :couple {
+          coupled.push(yard.after(move))
+        } else {
+          pending.push(yard.after(move))
+        }
+      }
+    }
+
+    pending = coupled
+    couplings += 1
+  }
+
+  none
+}
+
+// Every position that the player can get into, including those in the middle of a trip.
+fn reachable_from(start: Yard) -> Set<Yard> {
+  var seen = Set.of([start]), done = 0
+  while done < seen.size {
+    yard = copy seen.key_at(done)
+    for move in all_moves(yard) { _ = seen.add(yard.after(move)) }
+    done += 1
+  }
+
+  seen
+}
+
+type Room = Size where it <= 3
+
+// Deals up to four cars into three sidings, and orders some of them. The yard may have no way to
+// be finished.
+fn dealt_yard(lead_room: Room, rooms: [Room; 3], cars: [(Car, u8); 4], order_size: Room) -> Yard {
+  var sidings: List<List<Car>> = [[], [], []], dealt = List<Car>()
+  for (car, choice) in cars {
+    at = choice % 3
+    if sidings[at].size == rooms[at] { continue }
+    sidings[at].push(car)
+    dealt.push(car)
+  }
+
+  order = copy dealt.first_items(order_size + 1)
+  layout = Layout {
+    lead_room,
+    siding_rooms: rooms.map(room => Size(room)),
+    order: order.reversed(),
+  }
+
+  Yard.of(layout, sidings) else panic("the cars fit")
+}
+
+test "cars that already stand in order take one coupling" {
+  expect par_of(yard_of(1, [3, 1], "BTC", ["BTC", ""])) == 1
+}
+
+test "leaving cars is free" {
+  // Take both cars, leave T in the empty siding and then B in the other, and fetch them in turn.
+  expect par_of(yard_of(2, [2, 1], "TB", ["BT", ""])) == 3
+
+  // Take the spare and B, leave B in front of T, leave the spare, and fetch the two together.
+  expect par_of(yard_of(2, [2, 2], "BT", [".B", "T"])) == 2
+}
+
+test "a yard that can't be finished has no solution" {
+  expect solve(yard_of(2, [2], "TB", ["BT"])) is none         // There's nowhere to swap them.
+  expect solve(yard_of(2, [2, 2], "BC", ["BT", ""])) is none  // There's no coal hopper.
+}
+
+test "par is what the player's own moves can do" (
+  lead_room: Room,
+  rooms: [Room; 3],
+  cars: [(Car, u8); 4],
+  order_size: Room,
+) {
+  start = dealt_yard(lead_room, rooms, cars, order_size)
+  expect par_of(start) == model_fewest_couplings(start)
+}
+
+test "the fewest couplings are right from every position, even in the middle of a trip" {
+  start = yard_of(2, [2, 2], "BTC", ["CT", "B"])
+  solution = solve(start) else panic("it can be finished")
+  for yard in reachable_from(start) {
+    expect solution.fewest_couplings(yard) == model_fewest_couplings(yard)
+  }
+}
