@@ -1,9 +1,12 @@
 // Works out the fewest couplings that finish a yard, from every arrangement that its cars can
 // reach. The search goes by trips and not by single moves, which leaves far fewer to visit.
-import ./yard { Cars, Layout, Yard }
+import ./yard { Cars, Layout, Move, Yard, couplings }
 
 // A visit to a siding, after which the engine has `keep` cars.
 pub data Trip { siding: Size, keep: Size }
+
+// The next move, and the trip that it's part of.
+pub data Hint { move: Move, trip: Trip }
 
 // What it takes to finish. Trips are free, and only break ties, so that no route dawdles. The
 // fields are narrow because the search's speed depends on how many of these fit in the cache.
@@ -43,12 +46,65 @@ pub fn Solution.fewest_couplings(self, yard: Yard) -> Size {
 
   var fewest: Size? = none
   for trip in trips_into(yard.layout, yard.cars, yard.route) {
-    couplings = @effort_by(yard.cars, trip).couplings
-    if fewest is some(known) and known <= couplings { continue }
-    fewest = Size(couplings)
+    needed = @effort_by(yard.cars, trip).couplings
+    if fewest is some(known) and known <= needed { continue }
+    fewest = Size(needed)
   }
 
   fewest else panic("a train can always get back out of a siding")
+}
+
+// Returns the first step toward the best finish, or none if the yard is finished.
+pub fn Solution.hint(self, yard: Yard) -> Hint? {
+  require yard.layout == @start.layout
+
+  if yard.is_finished() { return none }
+  trip = @best_trip(yard)
+  Hint { trip, move: next_move(yard, trip) }
+}
+
+// Returns the moves that the hints give, from this position to the finish.
+pub fn Solution.route(self, from: Yard) -> List<Move> {
+  require from.layout == @start.layout
+
+  var moves = List<Move>(), now = from
+  while @hint(now) is some(hint) {
+    if now.refusal(hint.move) is not none { panic("the solver's move broke the rules") }
+    now = now.after(hint.move)
+    moves.push(hint.move)
+  }
+
+  if couplings(moves) != @fewest_couplings(from) { panic("the solver's route wasn't the best") }
+  moves
+}
+
+// Among trips that are equally good, this prefers to get on with the one that's under way, and not
+// to pull out or throw the switches. Otherwise a hint could undo the one before it.
+fn Solution.best_trip(self, yard: Yard) -> Trip {
+  var trips = List<Trip>()
+  if yard.is_pushed_in {
+    trips = trips_into(yard.layout, yard.cars, yard.route)
+  } else {
+    for siding in 0..yard.cars.sidings.size {
+      trips.append(trips_into(yard.layout, yard.cars, siding))
+    }
+
+    trips.retain(trip => trip.keep != yard.cars.train.size)
+  }
+
+  best = trips.min_by(trip => {
+    turns_away = trip.siding != yard.route or trip.keep == yard.cars.train.size
+    (@effort_by(yard.cars, trip), turns_away)
+  })
+
+  best else panic("an unfinished yard has a trip to make")
+}
+
+fn next_move(yard: Yard, trip: Trip) -> Move {
+  if trip.siding != yard.route { return :throw_switches(trip.siding) }
+  if not yard.is_pushed_in { return :push_in }
+  if trip.keep > yard.cars.train.size { return :couple }
+  if trip.keep < yard.cars.train.size { :uncouple } else { :pull_out }
 }
 
 // What it takes to finish, if this trip comes first.
@@ -58,8 +114,8 @@ fn Solution.effort_by(self, cars: Cars, trip: Trip) -> Effort {
   @efforts[at].plus_trip(couplings_for(cars, trip))
 }
 
-fn Effort.plus_trip(self, couplings: u16) -> Effort {
-  Effort { couplings: @couplings + couplings, trips: @trips + 1 }
+fn Effort.plus_trip(self, added_couplings: u16) -> Effort {
+  Effort { couplings: @couplings + added_couplings, trips: @trips + 1 }
 }
 
 // A trip has to leave no more than the siding holds, and then either pull out or finish the yard.

@@ -1,4 +1,4 @@
-import ./yard { Car, Move, cars_of }
+import ./yard { Car, cars_of }
 
 fn yard_of(lead_room: Size, take siding_rooms: List<Size>, order: Str, sidings: [Str]) -> Yard {
   layout = Layout { lead_room, siding_rooms, order: cars_of(order) }
@@ -16,11 +16,11 @@ fn all_moves(yard: Yard) -> List<Move> {
 // The model knows nothing of trips. It tries the player's own moves: all that's free, then one
 // coupling, then all that's free again, and so on.
 fn model_fewest_couplings(start: Yard) -> Size? {
-  var seen = Set<Yard>(), pending: List<Yard> = [start], couplings = 0
+  var seen = Set<Yard>(), pending: List<Yard> = [start], count = 0
   while not pending.is_empty() {
     var coupled = List<Yard>()
     while pending.pop() is some(yard) {
-      if yard.is_finished() { return couplings }
+      if yard.is_finished() { return count }
       if not seen.add(yard) { continue }
       for move in all_moves(yard) {
         if move is :couple {
@@ -32,7 +32,7 @@ fn model_fewest_couplings(start: Yard) -> Size? {
     }
 
     pending = coupled
-    couplings += 1
+    count += 1
   }
 
   none
@@ -105,5 +105,54 @@ test "the fewest couplings are right from every position, even in the middle of 
   solution = solve(start) else panic("it can be finished")
   for yard in reachable_from(start) {
     expect solution.fewest_couplings(yard) == model_fewest_couplings(yard)
+  }
+}
+
+test "the hints take the shortest way through a simple yard" {
+  start = yard_of(1, [2, 2], "BT", ["T", "B."])
+  solution = solve(start) else panic("it can be finished")
+  expect solution.route(start) == [
+    :throw_switches(1),
+    :push_in,
+    :couple,
+    :uncouple,
+    :pull_out,
+    :throw_switches(0),
+    :push_in,
+    :couple,
+  ]
+}
+
+test "a hint backs out of a siding that was a mistake" {
+  start = yard_of(1, [2, 2], "BT", ["T", "B."])
+  solution = solve(start) else panic("it can be finished")
+  expect solution.hint(start.after(:push_in))?.move == :pull_out
+}
+
+test "from every position, the hints finish with the fewest couplings" (
+  lead_room: Room,
+  rooms: [Room; 3],
+  cars: [(Car, u8); 4],
+  order_size: Room,
+  choice: u16,
+) {
+  start = dealt_yard(lead_room, rooms, cars, order_size)
+  solution = solve(start) else return
+  positions = reachable_from(start)
+  from = positions.key_at(choice % positions.size)
+  route = solution.route(from)
+  expect from.after_all(route).is_finished()
+  expect couplings(route) == model_fewest_couplings(from)
+}
+
+test "the hints never go round in a circle" {
+  start = yard_of(2, [3, 2, 1], "BTCB", ["CTB", ".B", ""])
+  solution = solve(start) else panic("it can be finished")
+  for from in reachable_from(start) {
+    var seen = Set<Yard>(), now = from
+    while solution.hint(now) is some(hint) {
+      expect seen.add(now)
+      now = now.after(hint.move)
+    }
   }
 }
