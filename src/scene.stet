@@ -1,0 +1,113 @@
+// Draws a yard: its tracks, the cars that stand in it, and the train.
+import extra/tui { Frame, Style }
+import ./paint
+import ./rolling_stock
+import ./track_plan { TrackPlan }
+import ./yard { Yard }
+
+// The gap between a train that has pushed in and the cars that it hasn't coupled to.
+const standoff = 2
+
+// The route that's set has a different rail as well as a different color, for terminals with none.
+data Rail { style: Style, level: Str, mark: Str, down: [Str; 2], up: [Str; 2] }
+
+const idle_rail = Rail {
+  style: paint.ink(241),
+  level: "─",
+  mark: "┴",
+  down: ["╮", "╰"],
+  up: ["╯", "╭"],
+}
+
+const set_rail = Rail {
+  style: paint.ink(179),
+  level: "═",
+  mark: "╧",
+  down: ["╗", "╚"],
+  up: ["╝", "╔"],
+}
+
+pub fn draw(edit frame: Frame, plan: TrackPlan, yard: Yard) {
+  for siding in 0..yard.cars.sidings.size {
+    if siding != yard.route { draw_track(edit frame, plan, siding, idle_rail) }
+  }
+
+  draw_track(edit frame, plan, yard.route, set_rail)
+  draw_lead(edit frame, plan, yard)
+  for siding in 0..yard.cars.sidings.size { draw_siding(edit frame, plan, yard, siding) }
+  draw_train(edit frame, plan, yard, engine_column(plan, yard))
+}
+
+// Draws the whole way from the edge of the screen to a siding's buffer stop.
+fn draw_track(edit frame: Frame, plan: TrackPlan, siding: Size, rail: Rail) {
+  var row = plan.lead_row
+  for column in 0..plan.buffer_stop(siding) {
+    next_row = plan.rail_row(siding, column)
+    if next_row == row {
+      is_mark = column >= plan.siding_start(siding)
+        and (column - plan.siding_start(siding)) % plan.scale.width == 0
+      frame.put(column, row, if is_mark { rail.mark } else { rail.level }, rail.style)
+    } else {
+      corners = if next_row > row { rail.down } else { rail.up }
+      frame.put(column, row, corners[0], rail.style)
+      frame.put(column, next_row, corners[1], rail.style)
+      row = next_row
+    }
+  }
+}
+
+// The signal keeps the engine in the yard until its train is right.
+fn draw_lead(edit frame: Frame, plan: TrackPlan, yard: Yard) {
+  lamp = paint.ink(if yard.is_finished() { 46 } else { 196 }, bold: true)
+  frame.put(plan.lead_start - 2, plan.lead_row - 2, "●", lamp)
+  frame.put(plan.lead_start - 2, plan.lead_row - 1, "│", paint.faint)
+
+  room = yard.layout.lead_room
+  for place in 0..=room {
+    column = plan.lead_start + plan.scale.train_width(place)
+    frame.put(column, plan.lead_row, set_rail.mark, set_rail.style)
+  }
+
+  frame.put(plan.lead_start, plan.lead_row + 1, "lead holds {room}", paint.faint)
+}
+
+fn draw_siding(edit frame: Frame, plan: TrackPlan, yard: Yard, siding: Size) {
+  cars = yard.cars.sidings[siding]
+  row = plan.siding_row(siding)
+  stop = plan.buffer_stop(siding)
+  for at, car in cars {
+    column = stop - (cars.size - at) * plan.scale.width
+    rolling_stock.draw_car(edit frame, column, row, car, plan.scale, is_coupled: false)
+  }
+
+  frame.put(stop, row - 1, "▐", paint.ink(160))
+  frame.put(stop, row, "▟", paint.faint)
+  is_set = siding == yard.route
+  key_style = if is_set {
+    Style { ..set_rail.style, bold: true, reverse: true }
+  } else {
+    paint.plain
+  }
+
+  frame.put(stop + 2, row - 1, "[{siding + 1}]", key_style)
+  frame.put(stop + 2, row, "{cars.size} of {yard.layout.siding_rooms[siding]}", paint.faint)
+}
+
+fn engine_column(plan: TrackPlan, yard: Yard) -> Int {
+  if not yard.is_pushed_in { return plan.lead_start }
+  standing = yard.standing().size
+  rear = plan.buffer_stop(yard.route) - standing * plan.scale.width
+  rear - plan.scale.train_width(yard.cars.train.size) - if standing > 0 { standoff } else { 0 }
+}
+
+// Each vehicle stays level, at the height of the rail under its middle.
+fn draw_train(edit frame: Frame, plan: TrackPlan, yard: Yard, front: Int) {
+  scale = plan.scale
+  engine_row = plan.rail_row(yard.route, front + scale.width / 2)
+  rolling_stock.draw_engine(edit frame, front, engine_row, scale)
+  for at, car in yard.cars.train {
+    column = front + scale.train_width(at)
+    row = plan.rail_row(yard.route, column + scale.width / 2)
+    rolling_stock.draw_car(edit frame, column, row, car, scale, is_coupled: true)
+  }
+}
