@@ -97,7 +97,7 @@ pub fn Yard.after(self, move: Move) -> Yard {
   claim every at, siding in @cars.sidings { at == @route or result.cars.sidings[at] == siding }
 
   if @refusal(move) is not none { return self }
-  var cars = @cars, route = @route, is_pushed_in = @is_pushed_in
+  var cars = copy @cars, route = @route, is_pushed_in = @is_pushed_in
   match move {
     :throw_switches(siding) => route = siding
     :push_in => is_pushed_in = true
@@ -109,7 +109,7 @@ pub fn Yard.after(self, move: Move) -> Yard {
     :pull_out => is_pushed_in = false
   }
 
-  Yard { layout: @layout, cars, route, is_pushed_in }
+  Yard { layout: copy @layout, cars, route, is_pushed_in }
 }
 
 pub fn Yard.after_all(self, moves: [Move]) -> Yard {

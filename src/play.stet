@@ -1,0 +1,46 @@
+// A yard that's open for play, and what the player was last told about it.
+import ./game { Game }
+import ./levels { Level }
+import ./solver { Solution }
+import ./yard { Move, Refusal }
+
+pub type Notice = story | moved(Move) | refused(Refusal) | undone(Move) | nothing_to_undo
+
+pub type Play {
+  pub readonly level: Level,
+  pub readonly par: Size,
+  pub readonly game: Game,
+  pub readonly notice: Notice = :story,
+  solution: Frozen<Solution>,  // Shared, since the state is copied at every key.
+}
+
+// A yard is settled in full before it opens, which takes up to a second for the largest.
+pub fn Play.new(take level: Level) -> Play {
+  solution = solver.solve(level.start) else panic("every yard on offer can be finished")
+  par = solution.fewest_couplings(level.start)
+  game = Game.new(level.start)
+  Play { level, par, game, solution: Frozen.of(solution) }
+}
+
+pub fn Play.make(edit self, move: Move) {
+  @notice = :moved(move)
+  @game.play(move) catch reason { @notice = :refused(reason) }
+}
+
+// Sets the switches for the siding above (-1) or below (1).
+pub fn Play.throw_switches_by(edit self, step: Int) {
+  if Size.of(@game.yard.route + step) is some(siding) {
+    @make(:throw_switches(siding))
+  } else {
+    @notice = :refused(:no_such_siding)
+  }
+}
+
+pub fn Play.undo(edit self) {
+  @notice = if @game.undo() is some(move) { :undone(move) } else { :nothing_to_undo }
+}
+
+pub fn Play.restart(edit self) {
+  @game = Game.new(@level.start)
+  @notice = :story
+}

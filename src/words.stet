@@ -1,0 +1,56 @@
+// What the player is told about each move.
+import ./yard { Move, Refusal, Yard }
+
+pub fn cars(count: Int) -> Text { count.with_noun("car", "cars") }
+
+pub fn couplings(count: Int) -> Text { count.with_noun("coupling", "couplings") }
+
+// `yard` is the yard after the move.
+pub fn moved(move: Move, yard: Yard) -> Text {
+  siding = yard.route + 1
+  train = if yard.cars.train.is_empty() { "no cars" } else { cars(yard.cars.train.size) }
+  match move {
+    :throw_switches(_) => "The switches are set for siding {siding}."
+    :push_in => "Pushed into siding {siding} with {train}."
+    :couple => "Coupled up. The engine has {train}."
+    :uncouple => "Left the {yard.standing()[0].title} in siding {siding}. The engine has {train}."
+    :pull_out => "Pulled out onto the lead with {train}."
+  }
+}
+
+pub table undone(move: Move) -> Str {
+  :throw_switches(_) => "The switches are back as they were."
+  :push_in           => "Took back the push in."
+  :couple            => "Took back the coupling, so it doesn't count."
+  :uncouple          => "Took back the uncoupling."
+  :pull_out          => "Took back the pull out."
+}
+
+pub fn refused(reason: Refusal, yard: Yard) -> Text {
+  siding = yard.route + 1
+  match reason {
+    :finished => "The train has left. Undo brings it back."
+    :no_such_siding => "There's no such siding. This yard has {yard.cars.sidings.size}."
+    :switches_occupied => "The switches can't be thrown until the train pulls out (←)."
+    :already_in_siding => "The train is as far into siding {siding} as it can go."
+    :already_on_lead => "The engine is at the signal, which stays red until the train is right."
+    :couple_on_lead => "There's nothing to couple to on the lead. Push into a siding (→) first."
+    :nothing_to_couple => "No cars are standing in siding {siding}, so there's nothing to couple."
+    :uncouple_on_lead => "Cars can't be left on the lead. Push into a siding (→) first."
+    :nothing_to_uncouple => "The engine has no cars to uncouple."
+    :siding_full => "Siding {siding} is full: it holds only {cars(yard.standing().size)}."
+    :lead_too_short => {
+      room = yard.layout.lead_room
+      excess = yard.cars.train.size - room
+      "The lead holds only {cars(room)} behind the engine. Uncouple {excess} more (u) first."
+    }
+  }
+}
+
+pub fn verdict(count: Size, par: Size) -> Text {
+  if count == par {
+    return "Right away! {couplings(count)}: that's par, and it can't be beaten."
+  }
+
+  "Right away! {couplings(count)}, which is {count - par} over par."
+}

@@ -1,0 +1,78 @@
+// The screen on which a yard is played: the order above, the yard, and then a message and the keys.
+import extra/tui { Frame, Key, Style }
+import ./paint
+import ./play { Play }
+import ./rolling_stock { Scale }
+import ./scene
+import ./track_plan { TrackPlan }
+import ./words
+import ./yard { Yard }
+
+const footer_rows = 4  // Two for the message, and two for the keys.
+const order_label_width = 18
+
+pub fn handle_key(edit play: Play, key: Key) {
+  match key {
+    :char(digit) if digit.to_digit(10) is some(number) and number > 0 => {
+      play.make(:throw_switches(number - 1))
+    }
+    :up => play.throw_switches_by(-1)
+    :down => play.throw_switches_by(1)
+    :right => play.make(:push_in)
+    :left => play.make(:pull_out)
+    :char('c') => play.make(:couple)
+    :char('u') => play.make(:uncouple)
+    :char('z') | :backspace => play.undo()
+    :char('r') => play.restart()
+    else => {}
+  }
+}
+
+pub fn draw(edit frame: Frame, play: Play) {
+  yard = play.game.yard
+  paint.title_bar(edit frame, play.level.name, "Couplings {play.game.couplings()}   Par {play.par}")
+  draw_order_and_yard(edit frame, yard)
+
+  (text, style) = message(play)
+  paint.centered(edit frame, frame.rows - 4, text, style)
+
+  switch_keys = "1-{yard.cars.sidings.size}"
+  paint.key_bar(edit frame, frame.rows - 2, [
+    (switch_keys[..], "switches"),
+    ("→", "push in"),
+    ("c", "couple"),
+    ("u", "uncouple"),
+    ("←", "pull out"),
+  ])
+  paint.key_bar(edit frame, frame.rows - 1, [("z", "undo"), ("r", "restart"), ("q", "quit")])
+}
+
+fn message(play: Play) -> (Text, Style) {
+  yard = play.game.yard
+  match play.notice {
+    :story => (play.level.story, paint.plain)
+    :moved(_) if yard.is_finished() => (words.verdict(play.game.couplings(), play.par), paint.good)
+    :moved(move) => (words.moved(move, yard), paint.plain)
+    :refused(reason) => (words.refused(reason, yard), paint.warning)
+    :undone(move) => (words.undone(move), paint.plain)
+    :nothing_to_undo => ("There's nothing to undo.", paint.warning)
+  }
+}
+
+// Fills the rows between the title bar and the footer.
+fn draw_order_and_yard(edit frame: Frame, yard: Yard) {
+  is_roomy = frame.columns >= 110 and frame.rows >= 34
+  scale = if is_roomy { Scale { width: 10, height: 4 } } else { rolling_stock.smallest }
+  order = yard.layout.order
+  left = (frame.columns - order_label_width - scale.train_width(order.size)) / 2
+  rail_row = scale.height + if is_roomy { 1 } else { 0 }
+  frame.put(0, rail_row, "─".repeat(frame.columns), paint.ink(238))
+  frame.put(left, rail_row - 1, "Departing train:", paint.plain)
+  rolling_stock.draw_train(edit frame, left + order_label_width, rail_row, order, scale)
+
+  top = rail_row + 1
+  var area = paint.blank_frame(frame.columns, frame.rows - top - footer_rows)
+  plan = TrackPlan.fit(yard.layout, area.columns, area.rows) else panic("the screen is too small")
+  scene.draw(edit area, plan, yard)
+  frame.put_frame(0, top, area)
+}
