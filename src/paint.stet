@@ -11,6 +11,7 @@ pub fn ink(color: u8, bold: Bool = false) -> Style {
 pub const plain = ink(252)
 pub const faint = ink(244)
 pub const good = ink(114, bold: true)
+pub const advice = ink(117, bold: true)
 pub const warning = ink(210, bold: true)
 
 const bar = Style { color: :numbered(252), background: :numbered(237) }

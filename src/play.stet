@@ -1,10 +1,16 @@
 // A yard that's open for play, and what the player was last told about it.
 import ./game { Game }
 import ./levels { Level }
-import ./solver { Solution }
+import ./solver { Hint, Solution }
 import ./yard { Move, Refusal }
 
-pub type Notice = story | moved(Move) | refused(Refusal) | undone(Move) | nothing_to_undo
+pub type Notice =
+  | story
+  | moved(Move)
+  | refused(Refusal)
+  | undone(Move)
+  | nothing_to_undo
+  | hint(Hint, best_total: Size)  // The total includes the couplings that have been made.
 
 pub type Play {
   pub readonly level: Level,
@@ -38,6 +44,14 @@ pub fn Play.throw_switches_by(edit self, step: Int) {
 
 pub fn Play.undo(edit self) {
   @notice = if @game.undo() is some(move) { :undone(move) } else { :nothing_to_undo }
+}
+
+pub fn Play.ask_for_hint(edit self) {
+  @notice = if @solution.hint(@game.yard) is some(hint) {
+    :hint(hint, @game.couplings() + @solution.fewest_couplings(@game.yard))
+  } else {
+    :refused(:finished)
+  }
 }
 
 pub fn Play.restart(edit self) {

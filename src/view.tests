@@ -68,3 +68,25 @@ test "a terminal that's too small says so" {
   var player = Player.new(each(30, 79), each(5, 24))
   expect player.press("").contains("to 80 by 22")
 }
+
+// Returns the key that the hint on this screen names.
+fn hinted_key(screen: Str) -> Text {
+  (_, some(hint)) = screen.cut_text("Hint: ") else panic("there's no hint in {screen}")
+  (_, some(rest)) = hint.cut('(') else panic("the hint names no key")
+  rest.cut(')').0.replace("→", ">").replace("←", "<")
+}
+
+test "a hint names the next key and what it's for" {
+  screen = screen_after("h")
+  expect screen.contains("Hint: throw the switches (2), to pick up 1 car from siding 2.")
+  expect screen.contains("You can still make par.")
+  expect screen_after("2>ch").contains("Hint: uncouple (u), to leave 1 car in siding 2.")
+  expect screen_after(at_par + "h").contains("The train has left.")
+}
+
+test "after a mistake, the hints lead to the finish that they promise" {
+  var player = Player.new()
+  expect player.press(">c<h").contains("The best finish from here is 3 couplings")
+  while not player.app.play.game.yard.is_finished() { player.press(hinted_key(player.press("h"))) }
+  expect player.press("").contains("3 couplings, which is 1 over par")
+}

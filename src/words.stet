@@ -1,4 +1,5 @@
 // What the player is told about each move.
+import ./solver { Hint }
 import ./yard { Move, Refusal, Yard }
 
 pub fn cars(count: Int) -> Text { count.with_noun("car", "cars") }
@@ -45,6 +46,34 @@ pub fn refused(reason: Refusal, yard: Yard) -> Text {
       "The lead holds only {cars(room)} behind the engine. Uncouple {excess} more (u) first."
     }
   }
+}
+
+// Gives the next key, and what the trip that it belongs to is for.
+pub fn hint(next: Hint, yard: Yard) -> Text {
+  siding = next.trip.siding + 1
+  key = match next.move {
+    :throw_switches(_) => "throw the switches ({siding})"
+    :push_in => "push in (→)"
+    :couple => "couple (c)"
+    :uncouple => "uncouple (u)"
+    :pull_out => "pull out (←)"
+  }
+
+  gain = next.trip.keep - yard.cars.train.size
+  if gain > 0 {
+    return "Hint: {key}, to pick up {cars(gain)} from siding {siding}."
+  }
+
+  if gain < 0 {
+    return "Hint: {key}, to leave {cars(-gain)} in siding {siding}."
+  }
+
+  "Hint: {key}. There's nothing more to do in siding {siding}."
+}
+
+pub fn outlook(best_total: Size, par: Size) -> Text {
+  if best_total == par { return "You can still make par." }
+  "The best finish from here is {couplings(best_total)}, which is {best_total - par} over par."
 }
 
 pub fn verdict(count: Size, par: Size) -> Text {

@@ -23,6 +23,7 @@ pub fn handle_key(edit play: Play, key: Key) {
     :char('c') => play.make(:couple)
     :char('u') => play.make(:uncouple)
     :char('z') | :backspace => play.undo()
+    :char('h') => play.ask_for_hint()
     :char('r') => play.restart()
     else => {}
   }
@@ -35,6 +36,9 @@ pub fn draw(edit frame: Frame, play: Play) {
 
   (text, style) = message(play)
   paint.centered(edit frame, frame.rows - 4, text, style)
+  if play.notice is :hint(_, best_total) {
+    paint.centered(edit frame, frame.rows - 3, words.outlook(best_total, play.par), paint.plain)
+  }
 
   switch_keys = "1-{yard.cars.sidings.size}"
   paint.key_bar(edit frame, frame.rows - 2, [
@@ -44,7 +48,12 @@ pub fn draw(edit frame: Frame, play: Play) {
     ("u", "uncouple"),
     ("←", "pull out"),
   ])
-  paint.key_bar(edit frame, frame.rows - 1, [("z", "undo"), ("r", "restart"), ("q", "quit")])
+  paint.key_bar(edit frame, frame.rows - 1, [
+    ("z", "undo"),
+    ("h", "hint"),
+    ("r", "restart"),
+    ("q", "quit"),
+  ])
 }
 
 fn message(play: Play) -> (Text, Style) {
@@ -55,6 +64,7 @@ fn message(play: Play) -> (Text, Style) {
     :moved(move) => (words.moved(move, yard), paint.plain)
     :refused(reason) => (words.refused(reason, yard), paint.warning)
     :undone(move) => (words.undone(move), paint.plain)
+    :hint(next, _) => (words.hint(next, yard), paint.advice)
     :nothing_to_undo => ("There's nothing to undo.", paint.warning)
   }
 }
