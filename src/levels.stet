@@ -48,7 +48,7 @@ pub const all: List<Level> = [
   },
   Level {
     name: "Inglenook",
-    story: "The classic shape: sidings for five, three and three, and eight cars to pick from.",
+    story: "The classic: sidings for five, three and three, and eight cars to pick from.",
     start: yard_of(lead: 3, order: "TCCLV", sidings: [(3, "C.V"), (5, "..CTL"), (3, "")]),
     par: 7,
   },

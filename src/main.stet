@@ -7,6 +7,7 @@ import screen_io { ScreenIo }
 import terminal
 import extra/term_ui as ui
 import ./app { App }
+import ./scores { Scores }
 import ./view
 
 // Sort freight cars into a departing train, with as few couplings as you can.
@@ -31,7 +32,7 @@ fn run_on_screen(edit app: App) -> ui.Ending {
 
 fn main() -> u8 {
   _ = cli.read<Options>("freight-yard") catch e { return cli.report(e) }
-  var app = App.new()
+  var app = App.new(Scores.new())
   ending = run_on_screen(edit app) catch e {
     return io.report(1, "freight-yard: can't use the terminal: {e}")
   }

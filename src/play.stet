@@ -28,6 +28,8 @@ pub fn Play.new(take level: Level) -> Play {
   Play { level, par, game, solution: Frozen.of(solution) }
 }
 
+pub fn Play.is_finished(self) -> Bool { @game.yard.is_finished() }
+
 pub fn Play.make(edit self, move: Move) {
   @notice = :moved(move)
   @game.play(move) catch reason { @notice = :refused(reason) }

@@ -2,6 +2,7 @@
 import extra/term_ui as ui
 import extra/tui { Frame, Key }
 import ./app { App }
+import ./list_screen
 import ./paint
 import ./yard_screen
 
@@ -22,7 +23,14 @@ pub fn show(edit app: App) {
 
 fn handle_key(edit app: App, key: Key) {
   if key == :char('q') { return ui.quit() }
-  yard_screen.handle_key(edit app.play, key)
+  edit play = app.play else return list_screen.handle_key(edit app, key)
+  match key {
+    :char('y') | :escape => app.show_list()
+    :char('n') | :enter if play.is_finished() => app.open_next()
+    else => yard_screen.handle_key(edit play, key)
+  }
+
+  app.record_if_finished()
 }
 
 fn draw(edit frame: Frame, app: App) {
@@ -33,5 +41,6 @@ fn draw(edit frame: Frame, app: App) {
     return
   }
 
-  yard_screen.draw(edit frame, app.play)
+  play = app.play else return list_screen.draw(edit frame, app)
+  yard_screen.draw(edit frame, play, app.scores.best(play.level.name))
 }

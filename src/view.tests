@@ -1,11 +1,13 @@
 // A Session runs the view with no terminal.
+import ./levels
+import ./scores { Scores }
 
 // In the keys that a test types, > and < stand for the arrows that push in and pull out, and ^ and
 // _ for up and down.
 type Player { app: App, session: ui.Session }
 
 fn Player.new(columns: Size = 80, rows: Size = 24) -> Player {
-  Player { app: App.new(), session: ui.Session.new((columns, rows)) }
+  Player { app: App.new(Scores.new()), session: ui.Session.new((columns, rows)) }
 }
 
 // Returns the text on the screen afterward.
@@ -15,9 +17,10 @@ fn Player.press(edit self, keys: Str) -> ignorable Text {
   @session.render((edit provider) => with ui.View = edit provider { show(edit @app) }).text()
 }
 
+// Opens the first yard, and then types the keys.
 fn screen_after(keys: Str) -> Text {
   var player = Player.new()
-  player.press(keys)
+  player.press("\r" + keys)
 }
 
 const at_par = "2>cu<1>c"
@@ -76,6 +79,14 @@ fn hinted_key(screen: Str) -> Text {
   rest.cut(')').0.replace("→", ">").replace("←", "<")
 }
 
+// Presses the keys that the hints name until the yard is finished, and returns the last screen.
+fn Player.follow_hints(edit self) -> Text {
+  loop {
+    screen = @press(hinted_key(@press("h")))
+    if screen.contains("next yard") { return screen }
+  }
+}
+
 test "a hint names the next key and what it's for" {
   screen = screen_after("h")
   expect screen.contains("Hint: throw the switches (2), to pick up 1 car from siding 2.")
@@ -86,7 +97,44 @@ test "a hint names the next key and what it's for" {
 
 test "after a mistake, the hints lead to the finish that they promise" {
   var player = Player.new()
-  expect player.press(">c<h").contains("The best finish from here is 3 couplings")
-  while not player.app.play.game.yard.is_finished() { player.press(hinted_key(player.press("h"))) }
-  expect player.press("").contains("3 couplings, which is 1 over par")
+  expect player.press("\r>c<h").contains("The best finish from here is 3 couplings")
+  expect player.follow_hints().contains("3 couplings, which is 1 over par")
+}
+
+test "the list shows every yard, and wraps around" {
+  var player = Player.new(80, 22)
+  screen = player.press("")
+  expect levels.all.all(level => screen.contains(level.name))
+  expect screen.contains("▶ 1  Primrose Halt")
+  expect player.press("^").contains("▶ 12  Devil's Elbow")
+  expect player.press("__").contains("▶ 2  Creamery Spur")
+}
+
+test "a finish sets the best score, and a worse one leaves it" {
+  expect screen_after(">cu<" + at_par).contains("Best 3")
+  expect screen_after(">cu<" + at_par + "r" + at_par).contains("Best 2")
+  expect screen_after(at_par + "r>cu<" + at_par).contains("Best 2")
+  expect screen_after(at_par + "y").contains("1 of 12 at par")
+}
+
+test "a yard that's left unfinished is there on coming back" {
+  expect screen_after(">cy_\ry^\r") == screen_after(">c")
+}
+
+test "n opens the next yard only after a finish" {
+  expect screen_after("n") == screen_after("")
+  expect screen_after(at_par + "n").contains("Creamery Spur")
+}
+
+test "following the hints makes par in every yard, on the smallest terminal" {
+  set_time_limit(120s)
+  var player = Player.new(80, 22)
+  player.press("\r")
+  for level in levels.all {
+    expect player.press("").contains(level.story)
+    expect player.follow_hints().contains("{level.par} couplings: that's par")
+    player.press("n")
+  }
+
+  expect player.press("").contains("12 of 12 at par")
 }

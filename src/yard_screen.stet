@@ -29,10 +29,11 @@ pub fn handle_key(edit play: Play, key: Key) {
   }
 }
 
-pub fn draw(edit frame: Frame, play: Play) {
-  yard = play.game.yard
-  paint.title_bar(edit frame, play.level.name, "Couplings {play.game.couplings()}   Par {play.par}")
-  draw_order_and_yard(edit frame, yard)
+pub fn draw(edit frame: Frame, play: Play, best: Size?) {
+  best_text = if best is some(count) { "   Best {count}" } else { "" }
+  tally = "Couplings {play.game.couplings()}   Par {play.par}{best_text}"
+  paint.title_bar(edit frame, play.level.name, tally)
+  draw_order_and_yard(edit frame, play.game.yard)
 
   (text, style) = message(play)
   paint.centered(edit frame, frame.rows - 4, text, style)
@@ -40,20 +41,26 @@ pub fn draw(edit frame: Frame, play: Play) {
     paint.centered(edit frame, frame.rows - 3, words.outlook(best_total, play.par), paint.plain)
   }
 
-  switch_keys = "1-{yard.cars.sidings.size}"
-  paint.key_bar(edit frame, frame.rows - 2, [
-    (switch_keys[..], "switches"),
-    ("→", "push in"),
-    ("c", "couple"),
-    ("u", "uncouple"),
-    ("←", "pull out"),
-  ])
-  paint.key_bar(edit frame, frame.rows - 1, [
-    ("z", "undo"),
-    ("h", "hint"),
-    ("r", "restart"),
-    ("q", "quit"),
-  ])
+  draw_keys(edit frame, play)
+}
+
+fn draw_keys(edit frame: Frame, play: Play) {
+  switch_keys = "1-{play.game.yard.cars.sidings.size}"
+  main_keys: List<(Str, Str)> = if play.is_finished() {
+    [("n", "next yard")]
+  } else {
+    [
+      (switch_keys, "switches"),
+      ("→", "push in"),
+      ("c", "couple"),
+      ("u", "uncouple"),
+      ("←", "pull out"),
+    ]
+  }
+
+  other_keys = [("z", "undo"), ("h", "hint"), ("r", "restart"), ("y", "yards"), ("q", "quit")]
+  paint.key_bar(edit frame, frame.rows - 2, main_keys)
+  paint.key_bar(edit frame, frame.rows - 1, other_keys)
 }
 
 fn message(play: Play) -> (Text, Style) {

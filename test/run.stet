@@ -29,6 +29,8 @@ fn main() {
   :started(child) = exec.start(program, options) else panic("it didn't start")
   terminal = Exec.stream(child, :input) else panic("it has no terminal")
   var screen = tui.Pane.new(80, 24, 0)
+  wait_for(terminal, edit screen, "0 of 12 at par")
+  terminal.add("\r".bytes)
   wait_for(terminal, edit screen, "Couplings 0")
   terminal.add("2\x1b[Ccu\x1b[D1\x1b[Cc".bytes)
   wait_for(terminal, edit screen, "2 couplings: that's par")

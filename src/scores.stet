@@ -1,0 +1,25 @@
+// The fewest couplings with which the player has finished each yard, by the yard's name.
+
+pub type Scores { best_by_yard: Map<Text, Size> = Map() }
+
+pub fn Scores.new() -> Scores { Scores {} }
+
+pub fn Scores.best(self, yard_name: Str) -> Size? { @best_by_yard.get(yard_name) }
+
+// Keeps a score if it's the first for its yard, or better than the one there. Returns whether it
+// was kept.
+pub fn Scores.record(edit self, yard_name: Str, couplings: Size) -> Bool {
+  claim @best(yard_name) == min(couplings, (old self).best(yard_name) else couplings)
+  claim every other: Text { other == yard_name or @best(other) == (old self).best(other) }
+
+  if @best(yard_name) is some(best) and best <= couplings { return false }
+  @best_by_yard[yard_name] = couplings
+  true
+}
+
+test "only a better score replaces a best" {
+  var scores = Scores.new()
+  expect scores.record("Halt", 5) and not scores.record("Halt", 6) and not scores.record("Halt", 5)
+  expect scores.record("Halt", 4) and scores.record("Spur", 9)
+  expect scores.best("Halt") == 4 and scores.best("Spur") == 9 and scores.best("Wharf") is none
+}
