@@ -3,11 +3,16 @@ import ./levels
 import ./play { Play }
 import ./scores { Scores }
 
+// `due` lasts only until main has tried to save.
+pub type Saving = done | due | failed
+
 pub data App {
   scores: Scores,
-  selected: Size,           // A position in `levels.all`.
-  play: Play? = none,       // The selected yard, or none while the list of yards is showing.
-  set_aside: Play? = none,  // The yard that the player last left unfinished.
+  saving: Saving = :done,
+  score_trouble: Text = "",  // Why the scores couldn't be read or saved.
+  selected: Size,            // A position in `levels.all`.
+  play: Play? = none,        // The selected yard, or none while the list of yards is showing.
+  set_aside: Play? = none,   // The yard that the player last left unfinished.
 }
 
 // Selects the first yard that hasn't been finished.
@@ -44,6 +49,6 @@ pub fn App.open_next(edit self) {
 
 pub fn App.record_if_finished(edit self) {
   if @play is some(current) and current.is_finished() {
-    _ = @scores.record(current.level.name, current.game.couplings())
+    if @scores.record(current.level.name, current.game.couplings()) { @saving = :due }
   }
 }

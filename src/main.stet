@@ -4,9 +4,11 @@
 import cli
 import io
 import screen_io { ScreenIo }
+import system
 import terminal
 import extra/term_ui as ui
 import ./app { App }
+import ./score_file
 import ./scores { Scores }
 import ./view
 
@@ -16,12 +18,29 @@ data Options is cli.Cli {}
 // How long the program has to finish after a signal such as SIGTERM.
 const time_to_stop = 5s
 
+// The game can be played without the saved scores, so a failure is only shown.
+fn app_with_saved_scores() -> App {
+  saved = score_file.load() catch e {
+    return App { ..App.new(Scores.new()), score_trouble: "Can't read your scores: {e}" }
+  }
+
+  App.new(saved)
+}
+
+fn save_scores(edit app: App) {
+  (app.saving, app.score_trouble) = (:done, "")
+  score_file.save(app.scores) catch e {
+    (app.saving, app.score_trouble) = (:failed, "Can't save your scores: {e}")
+  }
+}
+
 // Takes over the terminal, runs the view until it ends, and then puts the terminal back.
 fn run_on_screen(edit app: App) -> ui.Ending {
   options = ui.Options { uses_mouse: false, uses_alt: false }
   (ending, received) = terminal.full_screen(time_to_stop, screen => with ScreenIo = screen.io() {
     ui.run(edit app, options, (edit draft, edit provider) => with ui.View = edit provider {
       view.show(edit draft)
+      if draft.saving is :due { save_scores(edit draft) }
     })
   })
 
@@ -30,11 +49,16 @@ fn run_on_screen(edit app: App) -> ui.Ending {
   ending
 }
 
-fn main() -> u8 {
+pub fn main() -> u8 {
   _ = cli.read<Options>("freight-yard") catch e { return cli.report(e) }
-  var app = App.new(Scores.new())
+  var app = app_with_saved_scores()
   ending = run_on_screen(edit app) catch e {
     return io.report(1, "freight-yard: can't use the terminal: {e}")
+  }
+
+  if app.saving is not :done { save_scores(edit app) }
+  if app.saving is :failed {
+    return io.report(1, "freight-yard: {system.unquoted_line(app.score_trouble)}")
   }
 
   match ending {

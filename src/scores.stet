@@ -1,6 +1,9 @@
 // The fewest couplings with which the player has finished each yard, by the yard's name.
+import json { Json }
 
 pub type Scores { best_by_yard: Map<Text, Size> = Map() }
+
+pub Scores is Json { is_saved = true }
 
 pub fn Scores.new() -> Scores { Scores {} }
 
@@ -15,6 +18,10 @@ pub fn Scores.record(edit self, yard_name: Str, couplings: Size) -> Bool {
   if @best(yard_name) is some(best) and best <= couplings { return false }
   @best_by_yard[yard_name] = couplings
   true
+}
+
+pub fn Scores.merge(edit self, other: Scores) {
+  for yard_name, couplings in other.best_by_yard { _ = @record(yard_name, couplings) }
 }
 
 test "only a better score replaces a best" {

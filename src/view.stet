@@ -41,6 +41,15 @@ fn draw(edit frame: Frame, app: App) {
     return
   }
 
-  play = app.play else return list_screen.draw(edit frame, app)
-  yard_screen.draw(edit frame, play, app.scores.best(play.level.name))
+  if app.play is some(play) {
+    yard_screen.draw(edit frame, play, app.scores.best(play.level.name))
+    if play.is_finished() { draw_score_trouble(edit frame, frame.rows - 3, app) }
+  } else {
+    list_screen.draw(edit frame, app)
+    draw_score_trouble(edit frame, frame.rows - 2, app)
+  }
+}
+
+fn draw_score_trouble(edit frame: Frame, row: Int, app: App) {
+  paint.centered(edit frame, row, tui.truncate(app.score_trouble, frame.columns), paint.warning)
 }

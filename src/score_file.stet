@@ -1,0 +1,35 @@
+// Keeps the best scores in a JSON file in the player's state folder.
+import io
+import json
+import settings
+import ./scores { Scores }
+
+fn folder() -> Path {
+  settings.path("XDG_STATE_HOME/freight-yard")
+    else settings.path("HOME/.local/state/freight-yard")
+    else fail settings.invalid("HOME", "it isn't set")
+}
+
+pub fn load() -> Scores {
+  contents = io.read("{folder()}/scores.json") catch io.Error { reason: :missing, .. } {
+    return Scores.new()
+  }
+
+  json.decode_saved<Scores>(contents)
+}
+
+// Merges the scores with the file's, since another copy of the game may have saved some meanwhile.
+// A file that can't be read is left as it is.
+pub fn save(scores: Scores) {
+  io.make_private_folders(folder())
+  io.update("{folder()}/scores.json", wait: 2s, contents => {
+    var merged = if contents is some(saved) {
+      json.decode_saved<Scores>(saved)
+    } else {
+      Scores.new()
+    }
+
+    merged.merge(scores)
+    json.encode(merged).into_bytes()
+  })
+}

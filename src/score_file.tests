@@ -1,0 +1,100 @@
+// These tests run whole copies of the game, on a simulated machine.
+import extra/tui
+import server/scenarios {
+  HostProcess, becomes_true, power_loss, read_file, set_disk_fault, start_command,
+}
+import ./main as program
+
+const saved_at = "state/freight-yard/scores.json"
+
+// The keys that open and finish the first yard, whose par is 2.
+const in_two = "\r2\x1b[Ccu\x1b[D1\x1b[Cc"
+const in_three = "\r\x1b[Ccu\x1b[D2\x1b[Ccu\x1b[D1\x1b[Cc"
+
+fn on_machine(files: [(Str, [u8])] = [], scene: fn()) {
+  scenarios.run(
+    program.main,
+    autostart: false,
+    settings: ["XDG_STATE_HOME=state"],
+    files: files,
+    scene,
+  )
+}
+
+fn screen(game: HostProcess) -> Text {
+  var pane = tui.Pane.new(80, 24, 0)
+  _ = pane.push(game.terminal_output().bytes)
+  pane.frame(0).text()
+}
+
+// Types the keys, and waits for the screen to show the text.
+fn press(game: HostProcess, keys: Str, expected: Str) {
+  game.type_text(keys)
+  expect becomes_true(5s, () => screen(game).contains(expected))
+}
+
+fn start_game() -> HostProcess {
+  game = start_command("", has_terminal: true)
+  press(game, "", "Freight Yard Sorting")
+  game
+}
+
+fn quit(game: HostProcess) -> Int? {
+  game.type_text("q")
+  game.wait_for_exit(5s)
+}
+
+fn saved_best(yard_name: Str) -> Size? {
+  json.decode_saved<Scores>(try read_file(saved_at)).best(yard_name)
+}
+
+test "a score that has been shown survives a power cut" with scenarios {
+  on_machine(() => {
+    press(start_game(), in_three, "Best 3")
+    power_loss()
+
+    // The next run starts at the first yard that hasn't been finished.
+    again = start_game()
+    press(again, "", "▶ 2  Creamery Spur")
+    press(again, "\x1b[A\r", "Best 3")
+    expect quit(again) == 0
+  })
+}
+
+test "two copies that finish at once keep the better score" with scenarios {
+  on_machine(() => {
+    (first, second) = (start_game(), start_game())
+    (first_keys, second_keys) = each((in_two, in_three), (in_three, in_two))
+    first.type_text(first_keys)
+    second.type_text(second_keys)
+    expect quit(first) == 0 and quit(second) == 0
+    expect saved_best("Primrose Halt") == 2
+  })
+}
+
+test "the score of a yard that this version doesn't have is kept" with scenarios {
+  on_machine([(saved_at, `{"best_by_yard":{"Old Wharf":7}}`)], () => {
+    game = start_game()
+    press(game, in_two, "Best 2")
+    expect quit(game) == 0 and saved_best("Old Wharf") == 7 and saved_best("Primrose Halt") == 2
+  })
+}
+
+test "a damaged file is reported and left alone, and the game can still be played" with scenarios {
+  on_machine([(saved_at, "shopping list")], () => {
+    game = start_game()
+    press(game, "", "Can't read your scores")
+    press(game, in_two, "Can't save your scores")
+    expect quit(game) == 1 and read_file(saved_at) == "shopping list"
+  })
+}
+
+test "a save that failed is tried again on quitting" with scenarios {
+  on_machine(() => {
+    game = start_game()
+    set_disk_fault(:full)
+    press(game, in_two, "Can't save your scores")
+    set_disk_fault(:ok)
+    expect quit(game) == 0 and saved_best("Primrose Halt") == 2
+  })
+}
