@@ -1,6 +1,7 @@
 // A yard that's open for play, and what the player was last told about it.
 import ./game { Game }
 import ./levels { Level }
+import ./replay { Replay }
 import ./solver { Hint, Solution }
 import ./yard { Move, Refusal }
 
@@ -17,6 +18,7 @@ pub type Play {
   pub readonly par: Size,
   pub readonly game: Game,
   pub readonly notice: Notice = :story,
+  pub replay: Replay? = none,  // Shown in place of the player's game.
   solution: Frozen<Solution>,  // Shared, since the state is copied at every key.
 }
 
@@ -53,6 +55,13 @@ pub fn Play.ask_for_hint(edit self) {
     :hint(hint, @game.couplings() + @solution.fewest_couplings(@game.yard))
   } else {
     :refused(:finished)
+  }
+}
+
+// The solver's route is only shown once the player has finished.
+pub fn Play.start_replay(edit self) {
+  if @is_finished() {
+    @replay = Replay.new(@level.start, @solution.route(@level.start))
   }
 }
 

@@ -4,11 +4,14 @@ import extra/tui { Frame, Key }
 import ./app { App }
 import ./list_screen
 import ./paint
+import ./replay_screen
 import ./yard_screen
 
 // Every yard fits a terminal of this size.
 const min_columns = 80
 const min_rows = 22
+
+const replay_pace = 800ms
 
 // This runs again after every key or timer, so change the state only inside a handler.
 pub fn show(edit app: App) {
@@ -18,12 +21,26 @@ pub fn show(edit app: App) {
     true
   })
 
+  if edit app.play is some(play) and edit play.replay is some(replay) and replay.is_running() {
+    if ui.every("replay", replay_pace) { replay.advance() }
+  }
+
   ui.canvas((edit frame) => draw(edit frame, app))
 }
 
 fn handle_key(edit app: App, key: Key) {
   if key == :char('q') { return ui.quit() }
   edit play = app.play else return list_screen.handle_key(edit app, key)
+  if edit play.replay is some(replay) {
+    if key is :escape | :char('s') {
+      play.replay = none
+    } else {
+      replay_screen.handle_key(edit replay, key)
+    }
+
+    return
+  }
+
   match key {
     :char('y') | :escape => app.show_list()
     :char('n') | :enter if play.is_finished() => app.open_next()
@@ -42,6 +59,7 @@ fn draw(edit frame: Frame, app: App) {
   }
 
   if app.play is some(play) {
+    if play.replay is some(replay) { return replay_screen.draw(edit frame, play, replay) }
     yard_screen.draw(edit frame, play, app.scores.best(play.level.name))
     if play.is_finished() { draw_score_trouble(edit frame, frame.rows - 3, app) }
   } else {

@@ -17,6 +17,16 @@ fn Player.press(edit self, keys: Str) -> ignorable Text {
   @session.render((edit provider) => with ui.View = edit provider { show(edit @app) }).text()
 }
 
+// Lets time pass, and returns the text on the screen afterward.
+fn Player.wait(edit self, time: Duration) -> ignorable Text {
+  for _ in 0..time.ms() / 20 {
+    @session.advance(20ms)
+    @press("")
+  }
+
+  @press("")
+}
+
 // Opens the first yard, and then types the keys.
 fn screen_after(keys: Str) -> Text {
   var player = Player.new()
@@ -137,4 +147,28 @@ test "following the hints makes par in every yard, on the smallest terminal" {
   }
 
   expect player.press("").contains("12 of 12 at par")
+}
+
+test "only a finished yard offers the solver's route" {
+  expect screen_after("s") == screen_after("")
+  expect screen_after(at_par).contains("s watch the solver's route")
+}
+
+test "the replay runs by itself and makes par, without touching the player's score" {
+  var player = Player.new()
+  expect player.press("\r>cu<" + at_par + "s").contains("Move 0 of 8")
+  screen = player.wait(7s)
+  expect screen.contains("Move 8 of 8") and screen.contains("2 couplings: that's par")
+  expect player.press("s").contains("Couplings 3   Par 2   Best 3")
+}
+
+test "the replay can be paused, stepped and restarted" {
+  var player = Player.new()
+  player.press("\r" + at_par + "s ")
+  expect player.wait(2s).contains("Move 0 of 8")
+  expect player.press("<>>>").contains("Coupled up.")
+  expect player.press("<").contains("Move 2 of 8")
+  expect player.press(">>>>>>>>>").contains("Move 8 of 8")
+  player.press("r")
+  expect player.wait(1s).contains("Move 1 of 8")
 }

@@ -24,6 +24,7 @@ pub fn handle_key(edit play: Play, key: Key) {
     :char('u') => play.make(:uncouple)
     :char('z') | :backspace => play.undo()
     :char('h') => play.ask_for_hint()
+    :char('s') => play.start_replay()
     :char('r') => play.restart()
     else => {}
   }
@@ -47,7 +48,7 @@ pub fn draw(edit frame: Frame, play: Play, best: Size?) {
 fn draw_keys(edit frame: Frame, play: Play) {
   switch_keys = "1-{play.game.yard.cars.sidings.size}"
   main_keys: List<(Str, Str)> = if play.is_finished() {
-    [("n", "next yard")]
+    [("s", "watch the solver's route"), ("n", "next yard")]
   } else {
     [
       (switch_keys, "switches"),
@@ -77,7 +78,7 @@ fn message(play: Play) -> (Text, Style) {
 }
 
 // Fills the rows between the title bar and the footer.
-fn draw_order_and_yard(edit frame: Frame, yard: Yard) {
+pub fn draw_order_and_yard(edit frame: Frame, yard: Yard) {
   is_roomy = frame.columns >= 110 and frame.rows >= 34
   scale = if is_roomy { Scale { width: 10, height: 4 } } else { rolling_stock.smallest }
   order = yard.layout.order

@@ -1,0 +1,44 @@
+// The screen on which the solver's route is replayed.
+import extra/tui { Frame, Key }
+import ./paint
+import ./play { Play }
+import ./replay { Replay }
+import ./words
+import ./yard_screen
+
+pub fn handle_key(edit replay: Replay, key: Key) {
+  match key {
+    :char(' ') => replay.toggle_pause()
+    :right => replay.step_forward()
+    :left => replay.step_back()
+    :char('r') => replay.restart()
+    else => {}
+  }
+}
+
+pub fn draw(edit frame: Frame, play: Play, replay: Replay) {
+  game = replay.game
+  tally = "Couplings {game.couplings()}   Par {play.par}"
+  paint.title_bar(edit frame, "{play.level.name}: the solver's route", tally)
+  yard_screen.draw_order_and_yard(edit frame, game.yard)
+
+  caption = if game.yard.is_finished() {
+    words.verdict(game.couplings(), play.par)
+  } else if game.moves.last() is some(move) {
+    words.moved(move, game.yard)
+  } else {
+    "This is how the yard started."
+  }
+
+  progress = "Move {game.moves.size} of {replay.route.size}"
+  paint.centered(edit frame, frame.rows - 4, caption, paint.advice)
+  paint.centered(edit frame, frame.rows - 3, progress, paint.faint)
+
+  pause = if replay.is_paused { "play" } else { "pause" }
+  paint.key_bar(edit frame, frame.rows - 2, [
+    ("Space", pause),
+    ("←", "step back"),
+    ("→", "step on"),
+  ])
+  paint.key_bar(edit frame, frame.rows - 1, [("r", "restart"), ("Esc", "back"), ("q", "quit")])
+}
