@@ -1,6 +1,7 @@
 // A yard that's open for play, and what the player was last told about it.
 import ./game { Game }
 import ./levels { Level }
+import ./motion { Motion }
 import ./replay { Replay }
 import ./solver { Hint, Solution }
 import ./yard { Move, Refusal }
@@ -18,6 +19,7 @@ pub type Play {
   pub readonly par: Size,
   pub readonly game: Game,
   pub readonly notice: Notice = :story,
+  pub readonly motion: Motion = Motion.standing(),
   pub replay: Replay? = none,  // Shown in place of the player's game.
   solution: Frozen<Solution>,  // Shared, since the state is copied at every key.
 }
@@ -33,8 +35,13 @@ pub fn Play.new(take level: Level) -> Play {
 pub fn Play.is_finished(self) -> Bool { @game.yard.is_finished() }
 
 pub fn Play.make(edit self, move: Move) {
+  @game.play(move) catch reason {
+    @notice = :refused(reason)
+    return
+  }
+
   @notice = :moved(move)
-  @game.play(move) catch reason { @notice = :refused(reason) }
+  @motion = Motion.after(move, @game.yard)
 }
 
 // Sets the switches for the siding above (-1) or below (1).
@@ -48,6 +55,7 @@ pub fn Play.throw_switches_by(edit self, step: Int) {
 
 pub fn Play.undo(edit self) {
   @notice = if @game.undo() is some(move) { :undone(move) } else { :nothing_to_undo }
+  @motion = Motion.standing()
 }
 
 pub fn Play.ask_for_hint(edit self) {
@@ -68,4 +76,12 @@ pub fn Play.start_replay(edit self) {
 pub fn Play.restart(edit self) {
   @game = Game.new(@level.start)
   @notice = :story
+  @motion = Motion.standing()
+}
+
+pub fn Play.is_moving(self) -> Bool { (@replay?.motion else @motion).is_moving() }
+
+pub fn Play.animate(edit self) {
+  @motion.advance()
+  if edit @replay is some(replay) { replay.motion.advance() }
 }

@@ -20,7 +20,7 @@ pub fn draw(edit frame: Frame, play: Play, replay: Replay) {
   game = replay.game
   tally = "Couplings {game.couplings()}   Par {play.par}"
   paint.title_bar(edit frame, "{play.level.name}: the solver's route", tally)
-  yard_screen.draw_order_and_yard(edit frame, game.yard)
+  yard_screen.draw_order_and_yard(edit frame, game.yard, replay.motion)
 
   caption = if game.yard.is_finished() {
     words.verdict(game.couplings(), play.par)

@@ -1,5 +1,6 @@
 // Draws a yard: its tracks, the cars that stand in it, and the train.
 import extra/tui { Frame, Style }
+import ./motion { Motion }
 import ./paint
 import ./rolling_stock
 import ./track_plan { TrackPlan }
@@ -27,7 +28,7 @@ const set_rail = Rail {
   up: ["╝", "╔"],
 }
 
-pub fn draw(edit frame: Frame, plan: TrackPlan, yard: Yard) {
+pub fn draw(edit frame: Frame, plan: TrackPlan, yard: Yard, motion: Motion) {
   for siding in 0..yard.cars.sidings.size {
     if siding != yard.route { draw_track(edit frame, plan, siding, idle_rail) }
   }
@@ -35,7 +36,9 @@ pub fn draw(edit frame: Frame, plan: TrackPlan, yard: Yard) {
   draw_track(edit frame, plan, yard.route, set_rail)
   draw_lead(edit frame, plan, yard)
   for siding in 0..yard.cars.sidings.size { draw_siding(edit frame, plan, yard, siding) }
-  draw_train(edit frame, plan, yard, engine_column(plan, yard))
+  front = engine_column(plan, yard, motion)
+  if motion.is_moving() { draw_smoke(edit frame, plan, yard, front, motion) }
+  draw_train(edit frame, plan, yard, front)
 }
 
 // Draws the whole way from the edge of the screen to a siding's buffer stop.
@@ -93,11 +96,30 @@ fn draw_siding(edit frame: Frame, plan: TrackPlan, yard: Yard, siding: Size) {
   frame.put(stop + 2, row, "{cars.size} of {yard.layout.siding_rooms[siding]}", paint.faint)
 }
 
-fn engine_column(plan: TrackPlan, yard: Yard) -> Int {
-  if not yard.is_pushed_in { return plan.lead_start }
+fn engine_column(plan: TrackPlan, yard: Yard, motion: Motion) -> Int {
+  in_siding = pushed_in_column(plan, yard)
+  match motion.run {
+    :standing => if yard.is_pushed_in { in_siding } else { plan.lead_start }
+    :pushing => motion.between(plan.lead_start, in_siding)
+    :pulling => motion.between(in_siding, plan.lead_start)
+    :departing => motion.between(in_siding, -plan.scale.train_width(yard.cars.train.size))
+  }
+}
+
+fn pushed_in_column(plan: TrackPlan, yard: Yard) -> Int {
   standing = yard.standing().size
   rear = plan.buffer_stop(yard.route) - standing * plan.scale.width
   rear - plan.scale.train_width(yard.cars.train.size) - if standing > 0 { standoff } else { 0 }
+}
+
+// The smoke trails from the chimney, away from where the train is going.
+fn draw_smoke(edit frame: Frame, plan: TrackPlan, yard: Yard, front: Int, motion: Motion) {
+  row = plan.rail_row(yard.route, front + plan.scale.width / 2) - plan.scale.height
+  drift = if motion.run is :pushing { -1 } else { 1 }
+  for at, puff in ["▓", "▒", "▒", "░", "░", "░"] {
+    is_gap = (at - motion.tick / 2).floor_mod(3) == 0
+    if not is_gap { frame.put(front + 1 + drift * at, row, puff, paint.faint) }
+  }
 }
 
 // Each vehicle stays level, at the height of the rail under its middle.

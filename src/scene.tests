@@ -3,7 +3,8 @@ import ./yard { Car, Move }
 
 fn drawn(yard: Yard, columns: Size, rows: Size) -> Text {
   var frame = Frame.new((columns, rows))
-  draw(edit frame, TrackPlan.fit(yard.layout, columns, rows) else panic("it doesn't fit"), yard)
+  plan = TrackPlan.fit(yard.layout, columns, rows) else panic("it doesn't fit")
+  draw(edit frame, plan, yard, Motion.standing())
   frame.text()
 }
 

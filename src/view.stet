@@ -3,7 +3,9 @@ import extra/term_ui as ui
 import extra/tui { Frame, Key }
 import ./app { App }
 import ./list_screen
+import ./motion
 import ./paint
+import ./play { Play }
 import ./replay_screen
 import ./yard_screen
 
@@ -21,11 +23,16 @@ pub fn show(edit app: App) {
     true
   })
 
-  if edit app.play is some(play) and edit play.replay is some(replay) and replay.is_running() {
-    if ui.every("replay", replay_pace) { replay.advance() }
-  }
-
+  if edit app.play is some(play) { run_timers(edit play) }
   ui.canvas((edit frame) => draw(edit frame, app))
+}
+
+// A timer only runs while something is moving, so an idle screen takes no work.
+fn run_timers(edit play: Play) {
+  if play.is_moving() and ui.every("motion", motion.tick_time) { play.animate() }
+  if edit play.replay is some(replay) and replay.is_running() and ui.every("replay", replay_pace) {
+    replay.advance()
+  }
 }
 
 fn handle_key(edit app: App, key: Key) {

@@ -172,3 +172,28 @@ test "the replay can be paused, stepped and restarted" {
   player.press("r")
   expect player.wait(1s).contains("Move 1 of 8")
 }
+
+// The column of the engine in the yard, below the one that shows the order.
+fn engine_column(screen: Str) -> Int? {
+  line = try screen.lines()[4..].first_where(line => line.contains("◢"))
+  line.cut_text("◢").0.char_count()
+}
+
+test "the train runs into the siding and back, and then the timer stops" {
+  var player = Player.new()
+  on_lead = engine_column(player.press("\r")) else panic("it's on the lead")
+  player.press(">")
+  on_the_way = engine_column(player.wait(200ms)) else panic("it's on the way")
+  in_siding = engine_column(player.wait(1s)) else panic("it's in the siding")
+  expect on_lead < on_the_way < in_siding
+
+  player.press("<")
+  expect engine_column(player.wait(1s)) == on_lead and player.session.next_timeout() is none
+}
+
+test "a finished train leaves the yard, and undo brings it back" {
+  var player = Player.new()
+  expect engine_column(player.press("\r" + at_par)) is not none
+  expect engine_column(player.wait(4s)) is none
+  expect engine_column(player.press("z")) is not none
+}

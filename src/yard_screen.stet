@@ -1,5 +1,6 @@
 // The screen on which a yard is played: the order above, the yard, and then a message and the keys.
 import extra/tui { Frame, Key, Style }
+import ./motion { Motion }
 import ./paint
 import ./play { Play }
 import ./rolling_stock { Scale }
@@ -34,7 +35,7 @@ pub fn draw(edit frame: Frame, play: Play, best: Size?) {
   best_text = if best is some(count) { "   Best {count}" } else { "" }
   tally = "Couplings {play.game.couplings()}   Par {play.par}{best_text}"
   paint.title_bar(edit frame, play.level.name, tally)
-  draw_order_and_yard(edit frame, play.game.yard)
+  draw_order_and_yard(edit frame, play.game.yard, play.motion)
 
   (text, style) = message(play)
   paint.centered(edit frame, frame.rows - 4, text, style)
@@ -78,7 +79,7 @@ fn message(play: Play) -> (Text, Style) {
 }
 
 // Fills the rows between the title bar and the footer.
-pub fn draw_order_and_yard(edit frame: Frame, yard: Yard) {
+pub fn draw_order_and_yard(edit frame: Frame, yard: Yard, motion: Motion) {
   is_roomy = frame.columns >= 110 and frame.rows >= 34
   scale = if is_roomy { Scale { width: 10, height: 4 } } else { rolling_stock.smallest }
   order = yard.layout.order
@@ -91,6 +92,6 @@ pub fn draw_order_and_yard(edit frame: Frame, yard: Yard) {
   top = rail_row + 1
   var area = paint.blank_frame(frame.columns, frame.rows - top - footer_rows)
   plan = TrackPlan.fit(yard.layout, area.columns, area.rows) else panic("the screen is too small")
-  scene.draw(edit area, plan, yard)
+  scene.draw(edit area, plan, yard, motion)
   frame.put_frame(0, top, area)
 }

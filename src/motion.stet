@@ -1,0 +1,41 @@
+// How far the train on the screen has got. This is only for show: a move has already been made by
+// the time that it's animated, so keys never have to wait.
+import ./yard { Move, Yard }
+
+pub const tick_time = 30ms
+
+pub table Run | ticks: Size {
+  standing    | 0
+  pushing     | 12
+  pulling     | 12
+  departing   | 70
+}
+
+pub type Motion { pub readonly run: Run = :standing, pub readonly tick: Size = 0 }
+
+pub fn Motion.standing() -> Motion { Motion {} }
+
+// `yard` is the yard after the move.
+pub fn Motion.after(move: Move, yard: Yard) -> Motion {
+  if yard.is_finished() { return Motion { run: :departing } }
+  match move {
+    :push_in => Motion { run: :pushing }
+    :pull_out => Motion { run: :pulling }
+    :throw_switches(_) | :couple | :uncouple => Motion.standing()
+  }
+}
+
+pub fn Motion.is_moving(self) -> Bool { @tick < @run.ticks }
+
+pub fn Motion.advance(edit self) {
+  if @is_moving() { @tick += 1 }
+}
+
+// The column that the train has reached on its way between two others.
+pub fn Motion.between(self, from: Int, to: Int) -> Int {
+  if not @is_moving() { return to }
+
+  // A departing train gathers speed from rest, which leaves a moment to admire it.
+  power = if @run is :departing { 3 } else { 1 }
+  from + (to - from) * @tick.pow(power) / @run.ticks.pow(power)
+}
