@@ -13,6 +13,7 @@ pub data App {
   selected: Size,            // A position in `levels.all`.
   play: Play? = none,        // The selected yard, or none while the list of yards is showing.
   set_aside: Play? = none,   // The yard that the player last left unfinished.
+  shows_help: Bool = false,
 }
 
 // Selects the first yard that hasn't been finished.

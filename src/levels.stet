@@ -12,7 +12,7 @@ pub data Level {
 pub const all: List<Level> = [
   Level {
     name: "Primrose Halt",
-    story: "Fetch the coal from siding 2, leave the spare behind, and then collect the van.",
+    story: "Fetch the coal from siding 2, leave the spare, and then collect the van.",
     start: yard_of(lead: 2, order: "CV", sidings: [(3, "V"), (2, "C.")]),
     par: 2,
   },
@@ -36,7 +36,7 @@ pub const all: List<Level> = [
   },
   Level {
     name: "Tunnel Mouth",
-    story: "The lead ends at the tunnel, so cars come out one at a time.",
+    story: "The lead is so short here that cars come out one at a time.",
     start: yard_of(lead: 1, order: "GTV", sidings: [(2, "VG"), (3, ".T"), (2, "")]),
     par: 6,
   },

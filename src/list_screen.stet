@@ -39,7 +39,12 @@ pub fn draw(edit frame: Frame, app: App) {
   }
 
   paint.centered(edit frame, top + 6 + levels.all.size, selected.story, paint.plain)
-  paint.key_bar(edit frame, frame.rows - 1, [("↑↓", "choose"), ("Enter", "play"), ("q", "quit")])
+  paint.key_bar(edit frame, frame.rows - 1, [
+    ("↑↓", "choose"),
+    ("Enter", "play"),
+    ("?", "how to play"),
+    ("q", "quit"),
+  ])
 }
 
 fn is_at_par(level: Level, best: Size?) -> Bool { best == level.par }

@@ -74,6 +74,9 @@ fn TrackPlan.offset(self, siding: Int) -> Int { siding - straight_siding(@layout
 
 pub fn TrackPlan.siding_row(self, siding: Size) -> Int { @lead_row + @offset(siding) * @pitch }
 
+// The row of the roofs in the first siding.
+pub fn TrackPlan.top_row(self) -> Int { @siding_row(0) - @scale.height + 1 }
+
 // Where a siding's first car stands. That's clear of any train on the way to a siding further out.
 pub fn TrackPlan.siding_start(self, siding: Size) -> Int {
   offset = @offset(siding)

@@ -2,6 +2,7 @@
 import extra/term_ui as ui
 import extra/tui { Frame, Key }
 import ./app { App }
+import ./help_screen
 import ./list_screen
 import ./motion
 import ./paint
@@ -23,7 +24,7 @@ pub fn show(edit app: App) {
     true
   })
 
-  if edit app.play is some(play) { run_timers(edit play) }
+  if not app.shows_help and edit app.play is some(play) { run_timers(edit play) }
   ui.canvas((edit frame) => draw(edit frame, app))
 }
 
@@ -37,6 +38,11 @@ fn run_timers(edit play: Play) {
 
 fn handle_key(edit app: App, key: Key) {
   if key == :char('q') { return ui.quit() }
+  if app.shows_help or key == :char('?') {
+    app.shows_help = not app.shows_help
+    return
+  }
+
   edit play = app.play else return list_screen.handle_key(edit app, key)
   if edit play.replay is some(replay) {
     if key is :escape | :char('s') {
@@ -65,7 +71,9 @@ fn draw(edit frame: Frame, app: App) {
     return
   }
 
-  if app.play is some(play) {
+  if app.shows_help {
+    help_screen.draw(edit frame)
+  } else if app.play is some(play) {
     if play.replay is some(replay) { return replay_screen.draw(edit frame, play, replay) }
     yard_screen.draw(edit frame, play, app.scores.best(play.level.name))
     if play.is_finished() { draw_score_trouble(edit frame, frame.rows - 3, app) }

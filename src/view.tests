@@ -197,3 +197,28 @@ test "a finished train leaves the yard, and undo brings it back" {
   expect engine_column(player.wait(4s)) is none
   expect engine_column(player.press("z")) is not none
 }
+
+test "a tall terminal has a skyline, which stays still as the train moves" {
+  var player = Player.new(170, 48)
+  before = player.press("\r").lines()[6..21].join("\n")
+  expect before.contains("▀".repeat(170))
+  expect player.press("2>c").lines()[6..21].join("\n") == before
+}
+
+test "help fits the smallest terminal, and the key that closes it isn't a move" {
+  var player = Player.new(80, 22)
+  before = player.press("\r>")
+  help = player.press("?")
+  expect help.contains("Couple the departing train") and help.contains("Go to the list of yards")
+  expect player.press("c") == before
+}
+
+test "no keys or sizes break the screen, or beat par" (choices: List<u8>, columns: u8, rows: u8) {
+  keys = "\r1234>>><<<cccuuu^_zhrsny? ".char_list()
+  var player = Player.new(columns, rows % 64)
+  player.press("\r")
+  for choice in choices.first_items(60) { player.press("{keys[choice % keys.size]}") }
+  for level in levels.all {
+    if player.app.scores.best(level.name) is some(best) { expect best >= level.par }
+  }
+}

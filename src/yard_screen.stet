@@ -5,6 +5,7 @@ import ./paint
 import ./play { Play }
 import ./rolling_stock { Scale }
 import ./scene
+import ./scenery
 import ./track_plan { TrackPlan }
 import ./words
 import ./yard { Yard }
@@ -60,7 +61,14 @@ fn draw_keys(edit frame: Frame, play: Play) {
     ]
   }
 
-  other_keys = [("z", "undo"), ("h", "hint"), ("r", "restart"), ("y", "yards"), ("q", "quit")]
+  other_keys = [
+    ("z", "undo"),
+    ("h", "hint"),
+    ("r", "restart"),
+    ("y", "yards"),
+    ("?", "help"),
+    ("q", "quit"),
+  ]
   paint.key_bar(edit frame, frame.rows - 2, main_keys)
   paint.key_bar(edit frame, frame.rows - 1, other_keys)
 }
@@ -92,6 +100,7 @@ pub fn draw_order_and_yard(edit frame: Frame, yard: Yard, motion: Motion) {
   top = rail_row + 1
   var area = paint.blank_frame(frame.columns, frame.rows - top - footer_rows)
   plan = TrackPlan.fit(yard.layout, area.columns, area.rows) else panic("the screen is too small")
+  scenery.draw(edit area, plan.top_row(), seed: u64(order.sum(car => Int(car)) + order.size))
   scene.draw(edit area, plan, yard, motion)
   frame.put_frame(0, top, area)
 }
