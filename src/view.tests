@@ -213,12 +213,14 @@ test "help fits the smallest terminal, and the key that closes it isn't a move" 
   expect player.press("c") == before
 }
 
-test "no keys or sizes break the screen, or beat par" (choices: List<u8>, columns: u8, rows: u8) {
+test "no keys or sizes break the screen, or spoil a best score" (
+  choices: List<u8>,
+  columns: u8,
+  rows: u8,
+) {
   keys = "\r1234>>><<<cccuuu^_zhrsny? ".char_list()
   var player = Player.new(columns, rows % 64)
-  player.press("\r")
+  player.press("\r" + at_par)
   for choice in choices.first_items(60) { player.press("{keys[choice % keys.size]}") }
-  for level in levels.all {
-    if player.app.scores.best(level.name) is some(best) { expect best >= level.par }
-  }
+  expect player.app.scores.best("Primrose Halt") == 2
 }
