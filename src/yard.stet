@@ -2,6 +2,7 @@
 //
 // The lead is on the left, and the sidings fan out to the right. The engine is always at the left
 // end of its train, so every list of cars runs from the engine's side toward the buffer stop.
+part rulebook
 
 // Two cars of one kind are interchangeable. A spare is a car that today's train doesn't need.
 pub table Car | letter: Str | title: Str {
@@ -70,6 +71,8 @@ pub fn Yard.is_finished(self) -> Bool { @cars.train == @layout.order }
 
 // Returns why the move can't be made, or none if it can.
 pub fn Yard.refusal(self, move: Move) -> Refusal? {
+  claim (result is none) == is_allowed(@layout, @position(), move)
+
   if @is_finished() { return :finished }
   match move {
     :throw_switches(siding) if siding >= @cars.sidings.size => :no_such_siding
@@ -89,6 +92,7 @@ pub fn Yard.refusal(self, move: Move) -> Refusal? {
 // Returns the yard after a move. One that's refused leaves it as it was.
 pub fn Yard.after(self, move: Move) -> Yard {
   claim result.layout == @layout
+  claim result.position() == moved(@layout, @position(), move)
   claim if @refusal(move) is not none { result == self }
 
   // Cars never pass through each other, vanish or appear: those on the engine's track keep their
@@ -113,8 +117,16 @@ pub fn Yard.after(self, move: Move) -> Yard {
 }
 
 pub fn Yard.after_all(self, moves: [Move]) -> Yard {
+  claim result.layout == @layout and result.position() == played(@layout, @position(), moves)
+
   var yard = self
-  for move in moves { yard = yard.after(move) }
+  for at, move in moves {
+    invariant yard.layout == @layout
+      and yard.position() == played(@layout, @position(), moves[..at])
+
+    yard = yard.after(move)
+  }
+
   yard
 }
 
