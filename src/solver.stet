@@ -1,6 +1,8 @@
 // Works out the fewest couplings that finish a yard, from every arrangement that its cars can
 // reach. The search goes by trips and not by single moves, which leaves far fewer to visit.
-import ./yard { Cars, Layout, Move, Yard, couplings }
+part lower_bound
+
+import ./yard { Car, Cars, Layout, Move, Position, Yard, couplings, is_allowed, moved, played }
 
 // A visit to a siding, after which the engine has `keep` cars.
 pub data Trip { siding: Size, keep: Size }
@@ -25,33 +27,77 @@ pub type Solution {
   arrangements: Set<Cars>,
   efforts: List<Effort>,  // One for each arrangement.
 }
+  claim is_settled(@start.layout, @arrangements.keys(), @efforts)
 
 // Settles a yard whose engine is on the lead. Returns none unless it can be finished from every
 // arrangement that it can reach.
 pub fn solve(take start: Yard) -> Solution? {
   require not start.is_pushed_in
+  claim if result is some(solution) { solution.start == old start }
 
   Graph { arrangements, links } = explore(start.layout, start.cars)
   var efforts = arrangements.map(cars => effort_before_search(start.layout, cars))
-  while improve(edit efforts, links) {}
+  while improve(edit efforts, links) {
+    invariant efforts.size == arrangements.size
+    invariant every at, cars in arrangements.keys() {
+      if cars.train == start.layout.order { efforts[at] is some(effort) and effort.couplings == 0 }
+    }
+  }
 
   var settled = List<Effort>()
-  for effort in efforts { settled.push(try effort) }
+  for done, effort in efforts {
+    invariant settled.size == done and every at in 0..done { efforts[at] == settled[at] }
+
+    settled.push(try effort)
+  }
+
   Solution { start, arrangements, efforts: settled }
 }
 
 // The fewest couplings that finish the yard from a position that was reached from the start.
 pub fn Solution.fewest_couplings(self, yard: Yard) -> Size {
   require yard.layout == @start.layout
+  claim needs(yard.layout, @arrangements.keys(), @efforts, yard.position(), result)
 
   var fewest: Size? = none
-  for trip in trips_into(yard.layout, yard.cars, yard.route) {
+  trips = trips_into(yard.layout, yard.cars, yard.route)
+  for done, trip in trips {
+    invariant every seen in trips[..done] {
+      fewest is some(count)
+        and trip_needs(
+          @arrangements.keys(),
+          @efforts,
+          yard.cars.train,
+          yard.cars.sidings,
+          seen.siding,
+          seen.keep,
+          count,
+        )
+    }
+
     needed = @effort_by(yard.cars, trip).couplings
     if fewest is some(known) and known <= needed { continue }
     fewest = Size(needed)
   }
 
   fewest else panic("a train can always get back out of a siding")
+}
+
+// No moves at all, however many, finish the yard in fewer couplings than the solver says.
+pub proof fn nothing_beats_the_solver(solution: Solution, from: Yard, moves: [Move]) {
+  require from.layout == solution.start.layout
+  claim if solution.fewest_couplings(from) returns fewest {
+    if played(from.layout, from.position(), moves).train == from.layout.order {
+      moves.count_of(:couple) >= fewest
+    }
+  }
+
+  if solution.fewest_couplings(from) returns fewest {
+    keys = solution.arrangements.keys()
+    end = played(from.layout, from.position(), moves)
+    after_moves(from.layout, keys, solution.efforts, from.position(), fewest, moves)
+    at_finish(from.layout, keys, solution.efforts, end, fewest - moves.count_of(:couple))
+  }
 }
 
 // Returns the first step toward the best finish, or none if the yard is finished.
@@ -66,9 +112,14 @@ pub fn Solution.hint(self, yard: Yard) -> Hint? {
 // Returns the moves that the hints give, from this position to the finish.
 pub fn Solution.route(self, from: Yard) -> List<Move> {
   require from.layout == @start.layout
+  claim played(from.layout, from.position(), result).train == from.layout.order
+  claim couplings(result) == @fewest_couplings(from)
 
   var moves = List<Move>(), now = from
   while @hint(now) is some(hint) {
+    invariant now.layout == from.layout
+      and now.position() == played(from.layout, from.position(), moves)
+
     if now.refusal(hint.move) is not none { panic("the solver's move broke the rules") }
     now = now.after(hint.move)
     moves.push(hint.move)
@@ -109,6 +160,16 @@ fn next_move(yard: Yard, trip: Trip) -> Move {
 
 // What it takes to finish, if this trip comes first.
 fn Solution.effort_by(self, cars: Cars, trip: Trip) -> Effort {
+  claim trip_needs(
+    @arrangements.keys(),
+    @efforts,
+    cars.train,
+    cars.sidings,
+    trip.siding,
+    trip.keep,
+    result.couplings,
+  )
+
   at = @arrangements.position(after_trip(cars, trip)) else panic("the search reached everything")
   if trip.keep == cars.train.size { return @efforts[at] }
   @efforts[at].plus_trip(couplings_for(cars, trip))
@@ -120,6 +181,9 @@ fn Effort.plus_trip(self, added_couplings: u16) -> Effort {
 
 // A trip has to leave no more than the siding holds, and then either pull out or finish the yard.
 fn is_possible(layout: Layout, cars: Cars, trip: Trip) -> Bool {
+  require cars.sidings.size == layout.siding_rooms.size
+  claim result == can_keep(layout, cars.train, cars.sidings, trip.siding, trip.keep)
+
   standing = cars.sidings[trip.siding]
   left = cars.train.size + standing.size - trip.keep
   if left < 0 or left > layout.siding_rooms[trip.siding] { return false }
@@ -129,6 +193,12 @@ fn is_possible(layout: Layout, cars: Cars, trip: Trip) -> Bool {
 
 // Returns the possible trips into a siding, which may include one that changes nothing.
 fn trips_into(layout: Layout, cars: Cars, siding: Size) -> List<Trip> {
+  claim every keep in 0..=cars.train.size + cars.sidings[siding].size {
+    if can_keep(layout, cars.train, cars.sidings, siding, keep) {
+      result.has(Trip { siding, keep })
+    }
+  }
+
   var trips = List<Trip>()
   for keep in 0..cars.train.size + cars.sidings[siding].size + 1 {
     trip = Trip { siding, keep }
@@ -139,6 +209,8 @@ fn trips_into(layout: Layout, cars: Cars, siding: Size) -> List<Trip> {
 }
 
 fn after_trip(cars: Cars, trip: Trip) -> Cars {
+  claim is_after_trip(result, cars.train, cars.sidings, trip.siding, trip.keep)
+
   var after = cars
   after.train.extend(cars.sidings[trip.siding])
   after.sidings[trip.siding] = after.train.split_off(trip.keep)
@@ -151,8 +223,18 @@ fn couplings_for(cars: Cars, trip: Trip) -> u16 {
 }
 
 fn explore(layout: Layout, start: Cars) -> Graph {
+  claim result.links.size == result.arrangements.size
+  claim every at, cars in result.arrangements.keys() {
+    has_all_links(layout, result.arrangements.keys(), result.links[at], cars)
+  }
+
   var arrangements = Set.of([start]), links = List<List<Link>>()
   while links.size < arrangements.size {
+    invariant links.size <= arrangements.size
+    invariant every at in 0..links.size {
+      has_all_links(layout, arrangements.keys(), links[at], arrangements.keys()[at])
+    }
+
     cars = copy arrangements.key_at(links.size)
     links.push(links_from(layout, cars, edit arrangements))
   }
@@ -162,10 +244,29 @@ fn explore(layout: Layout, start: Cars) -> Graph {
 
 // Adds any new arrangements that the links lead to.
 fn links_from(layout: Layout, cars: Cars, edit arrangements: Set<Cars>) -> List<Link> {
+  claim (old arrangements).keys().is_prefix_of(arrangements.keys())
+  claim has_all_links(layout, arrangements.keys(), result, cars)
+
   var links = List<Link>()
   if cars.train == layout.order { return links }
   for siding in 0..cars.sidings.size {
-    for trip in trips_into(layout, cars, siding) {
+    invariant (old arrangements).keys().is_prefix_of(arrangements.keys())
+    invariant every seen in 0..siding {
+      has_links_into(layout, arrangements.keys(), links, cars, seen)
+    }
+
+    trips = trips_into(layout, cars, siding)
+    for done, trip in trips {
+      invariant (old arrangements).keys().is_prefix_of(arrangements.keys())
+      invariant every seen in 0..siding {
+        has_links_into(layout, arrangements.keys(), links, cars, seen)
+      }
+
+      invariant every seen in trips[..done] {
+        seen.keep == cars.train.size
+          or has_link(arrangements.keys(), links, cars, seen.siding, seen.keep)
+      }
+
       if trip.keep == cars.train.size { continue }
       to = position_or_add(edit arrangements, after_trip(cars, trip))
       links.push(Link { to: u32(to), couplings: couplings_for(cars, trip) })
@@ -176,6 +277,9 @@ fn links_from(layout: Layout, cars: Cars, edit arrangements: Set<Cars>) -> List<
 }
 
 fn position_or_add(edit arrangements: Set<Cars>, take cars: Cars) -> Size {
+  claim (old arrangements).keys().is_prefix_of(arrangements.keys())
+  claim result < arrangements.size and arrangements.keys()[result] == old cars
+
   if arrangements.position(cars) is some(at) { return at }
   _ = arrangements.add(cars)
   arrangements.size - 1
@@ -188,9 +292,26 @@ fn effort_before_search(layout: Layout, cars: Cars) -> Effort? {
 // Lowers each effort to the best that one of its links offers, and returns whether any changed.
 // Finished arrangements tend to be found late, so going backward takes fewer rounds.
 fn improve(edit efforts: List<Effort?>, links: [List<Link>]) -> Bool {
+  require links.size == efforts.size
+  claim efforts.size == old efforts.size
+  claim every at, before in old efforts {
+    if before is some(was) { efforts[at] is some(now) and now.couplings <= was.couplings }
+  }
+
+  claim result or every at, effort in efforts { is_best(effort, links[at], efforts) }
+
   var has_improved = false
   for at in reverse 0..links.size {
-    for link in links[at] {
+    invariant has_improved or efforts == old efforts
+    invariant has_improved
+      or every seen in at..links.size { is_best(efforts[seen], links[seen], efforts) }
+
+    for done, link in links[at] {
+      invariant has_improved or efforts == old efforts
+      invariant has_improved
+        or every seen in at + 1..links.size { is_best(efforts[seen], links[seen], efforts) }
+      invariant has_improved or is_best(efforts[at], links[at][..done], efforts)
+
       rest = efforts[link.to] else continue
       effort = rest.plus_trip(link.couplings)
       if efforts[at] is some(known) and known <= effort { continue }

@@ -131,7 +131,11 @@ pub fn Yard.after_all(self, moves: [Move]) -> Yard {
 }
 
 // The score. Only coupling counts.
-pub fn couplings(moves: [Move]) -> Size { moves.count(move => move is :couple) }
+pub fn couplings(moves: [Move]) -> Size {
+  claim result == moves.count_of(:couple)
+
+  moves.count(move => move is :couple)
+}
 
 // Reads cars from their letters, as in "BT·". A dot also stands for a spare.
 pub fn cars_of(letters: Str) -> List<Car> {
