@@ -4,7 +4,7 @@ import ./levels { Level }
 import ./motion { Motion }
 import ./replay { Replay }
 import ./solver { Hint, Solution }
-import ./yard { Move, Refusal }
+import ./yard { Move, Refusal, couplings }
 
 pub type Notice =
   | story
@@ -58,9 +58,10 @@ pub fn Play.undo(edit self) {
   @motion = Motion.standing()
 }
 
+// The total comes from playing the hints out, so a hint is checked before it's shown.
 pub fn Play.ask_for_hint(edit self) {
   @notice = if @solution.hint(@game.yard) is some(hint) {
-    :hint(hint, @game.couplings() + @solution.fewest_couplings(@game.yard))
+    :hint(hint, @game.couplings() + couplings(@solution.route(@game.yard)))
   } else {
     :refused(:finished)
   }
