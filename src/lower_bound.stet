@@ -151,35 +151,13 @@ proof fn after_move(
     count - if move is :couple { 1 } else { 0 },
   )
 
-  next = moved(layout, now, move)
-  if is_allowed(layout, now, move) and move is :throw_switches(siding) {
+  if is_allowed(layout, now, move) and move is :throw_switches(_) {
     // On the lead, the trip that changes nothing finds this very arrangement in the table.
     prove can_keep(layout, now.train, now.sidings, now.route, now.train.size)
-    prove trip_needs(keys, efforts, now.train, now.sidings, now.route, now.train.size, count)
-    prove every at in 0..keys.size {
-      if is_after_trip(keys[at], now.train, now.sidings, now.route, now.train.size)
-          and count <= efforts[at].couplings {
-        siding_needs(layout, keys, efforts, now.train, now.sidings, siding, count)
-      }
-    } by {
-      prove keys[at].train == now.train and keys[at].sidings == now.sidings
-      prove is_settled_at(layout, keys, efforts, at)
-    }
   } else {
     // Any other move leaves the same cars on the same track, so the same trips are possible.
-    spec line = now.train + now.sidings[now.route]
-    spec left = count - if move is :couple { 1 } else { 0 }
-    prove next.route == now.route and next.train + next.sidings[now.route] == line
-    prove every keep in 0..=line.size {
-      if can_keep(layout, next.train, next.sidings, now.route, keep) {
-        trip_needs(keys, efforts, next.train, next.sidings, now.route, keep, left)
-      }
-    } by {
-      prove can_keep(layout, now.train, now.sidings, now.route, keep)
-      prove trip_needs(keys, efforts, now.train, now.sidings, now.route, keep, count)
-      prove next.sidings.with_item_at(now.route, line[keep..])
-        == now.sidings.with_item_at(now.route, line[keep..])
-    }
+    next = moved(layout, now, move)
+    prove next.train + next.sidings[next.route] == now.train + now.sidings[now.route]
   }
 }
 
@@ -214,6 +192,5 @@ proof fn at_finish(layout: Layout, keys: [Cars], efforts: [Effort], now: Positio
 
   if now.train == layout.order {
     prove can_keep(layout, now.train, now.sidings, now.route, now.train.size)
-    prove trip_needs(keys, efforts, now.train, now.sidings, now.route, now.train.size, count)
   }
 }

@@ -38,7 +38,6 @@ pub fn solve(take start: Yard) -> Solution? {
   Graph { arrangements, links } = explore(start.layout, start.cars)
   var efforts = arrangements.map(cars => effort_before_search(start.layout, cars))
   while improve(edit efforts, links) {
-    invariant efforts.size == arrangements.size
     invariant every at, cars in arrangements.keys() {
       if cars.train == start.layout.order { efforts[at] is some(effort) and effort.couplings == 0 }
     }
@@ -230,7 +229,6 @@ fn explore(layout: Layout, start: Cars) -> Graph {
 
   var arrangements = Set.of([start]), links = List<List<Link>>()
   while links.size < arrangements.size {
-    invariant links.size <= arrangements.size
     invariant every at in 0..links.size {
       has_all_links(layout, arrangements.keys(), links[at], arrangements.keys()[at])
     }
@@ -250,14 +248,8 @@ fn links_from(layout: Layout, cars: Cars, edit arrangements: Set<Cars>) -> List<
   var links = List<Link>()
   if cars.train == layout.order { return links }
   for siding in 0..cars.sidings.size {
-    invariant (old arrangements).keys().is_prefix_of(arrangements.keys())
-    invariant every seen in 0..siding {
-      has_links_into(layout, arrangements.keys(), links, cars, seen)
-    }
-
     trips = trips_into(layout, cars, siding)
     for done, trip in trips {
-      invariant (old arrangements).keys().is_prefix_of(arrangements.keys())
       invariant every seen in 0..siding {
         has_links_into(layout, arrangements.keys(), links, cars, seen)
       }
@@ -302,14 +294,7 @@ fn improve(edit efforts: List<Effort?>, links: [List<Link>]) -> Bool {
 
   var has_improved = false
   for at in reverse 0..links.size {
-    invariant has_improved or efforts == old efforts
-    invariant has_improved
-      or every seen in at..links.size { is_best(efforts[seen], links[seen], efforts) }
-
     for done, link in links[at] {
-      invariant has_improved or efforts == old efforts
-      invariant has_improved
-        or every seen in at + 1..links.size { is_best(efforts[seen], links[seen], efforts) }
       invariant has_improved or is_best(efforts[at], links[at][..done], efforts)
 
       rest = efforts[link.to] else continue

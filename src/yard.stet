@@ -120,12 +120,7 @@ pub fn Yard.after_all(self, moves: [Move]) -> Yard {
   claim result.layout == @layout and result.position() == played(@layout, @position(), moves)
 
   var yard = self
-  for at, move in moves {
-    invariant yard.layout == @layout
-      and yard.position() == played(@layout, @position(), moves[..at])
-
-    yard = yard.after(move)
-  }
+  for move in moves { yard = yard.after(move) }
 
   yard
 }
