@@ -35,6 +35,11 @@ fn main() {
   wait_for(terminal, edit screen, "Couplings 0")
   terminal.add("2\x1b[Ccu\x1b[D1\x1b[Cc".bytes)
   wait_for(terminal, edit screen, "2 couplings: that's par")
+
+  // The Inglenook has the most arrangements to settle.
+  terminal.add(("y" + "\x1b[B".repeat(6) + "\rh").bytes)
+  wait_for(terminal, edit screen, "Couplings 0   Par 7")
+  wait_for(terminal, edit screen, "You can still make par.")
   terminal.add("q".bytes)
 
   // Read to the end, since it can't end while the terminal's buffer is full.
