@@ -19,3 +19,16 @@
 5. A move that's refused changes nothing, costs nothing, and tells me why.
 6. Undo is free: it puts back the cars and the count exactly as they were.
 7. My best score for a yard is kept, and is only ever replaced by a better one.
+
+## Other rules
+- A yard is finished the moment that the engine has the ordered cars and no others, even in a
+  siding. The departing train may be longer than the lead. Spares can be left anywhere.
+- Cars of one kind are interchangeable, and so are all the spares.
+- Cars can't be left on the lead, and the switches can only be thrown while the train is on it.
+- After a finish, moves are refused, but undo still works, and the score stands.
+- A restart can't be undone.
+- Every yard is open from the start, and the list begins at the first that hasn't been finished.
+- The last yard that was left unfinished is kept until the program quits. It isn't saved.
+- A score is saved as soon as its yard is finished. If that fails, the game says so and goes on. It
+  tries again on quitting, and exits with 1 if that fails too.
+- A score file that can't be read is reported, and is never overwritten.
