@@ -1,5 +1,5 @@
 // One attempt at a yard: the moves so far, their count, and undo.
-import ./yard { Move, Yard, played }
+import ./yard { Move, Refusal, Yard, played }
 
 pub type Game { pub readonly start: Yard, pub readonly moves: List<Move>, pub readonly yard: Yard }
   // The cars stand where the moves that are counted have put them.
@@ -13,6 +13,7 @@ pub fn Game.couplings(self) -> Size { yard.couplings(@moves) }
 // Makes a move, or fails with the reason that it's refused.
 pub fn Game.play(edit self, move: Move) {
   claim fails == ((old @yard).refusal(move) is not none)
+  claim if fails Refusal(reason) { (old @yard).refusal(move) == reason }
   claim if fails {
     self == old self
   } else {

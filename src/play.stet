@@ -4,7 +4,7 @@ import ./levels { Level }
 import ./motion { Motion }
 import ./replay { Replay }
 import ./solver { Hint, Solution }
-import ./yard { Move, Refusal, couplings }
+import ./yard { Move, Refusal, couplings, is_true_of }
 
 pub type Notice =
   | story
@@ -23,6 +23,10 @@ pub type Play {
   pub replay: Replay? = none,  // Shown in place of the player's game.
   solution: Frozen<Solution>,  // Shared, since the state is copied at every key.
 }
+  // A refusal is only on show while its reason is true.
+  claim if @notice is :refused(reason) {
+    is_true_of(reason, @game.yard.layout, @game.yard.position())
+  }
 
 // A yard is settled in full before it opens, which takes up to a second for the largest.
 pub fn Play.new(take level: Level) -> Play {
@@ -35,6 +39,12 @@ pub fn Play.new(take level: Level) -> Play {
 pub fn Play.is_finished(self) -> Bool { @game.yard.is_finished() }
 
 pub fn Play.make(edit self, move: Move) {
+  claim if (old @game).yard.refusal(move) is some(reason) {
+    @notice == :refused(reason) and @game == old @game
+  } else {
+    @notice == :moved(move) and @game.moves == (old @game).moves + [move]
+  }
+
   @game.play(move) catch reason {
     @notice = :refused(reason)
     return

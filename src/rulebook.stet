@@ -32,6 +32,36 @@ pub spec fn is_allowed(layout: Layout, now: Position, move: Move) -> Bool {
   }
 }
 
+// What the player is told about the position by each reason for a refusal.
+pub spec fn is_true_of(reason: Refusal, layout: Layout, now: Position) -> Bool {
+  if not (0 <= now.route < now.sidings.size == layout.siding_rooms.size) { return false }
+  standing = now.sidings[now.route].size
+  match reason {
+    :finished => now.train == layout.order
+    :no_such_siding => true  // This one is about the move alone.
+    :switches_occupied | :already_in_siding => now.is_pushed_in
+    :already_on_lead | :couple_on_lead => not now.is_pushed_in
+    :uncouple_on_lead => not now.is_pushed_in and now.train.size > 0
+    :nothing_to_couple => now.is_pushed_in and standing == 0
+    :nothing_to_uncouple => now.train.size == 0
+    :siding_full => now.is_pushed_in and standing == layout.siding_rooms[now.route]
+    :lead_too_short => now.is_pushed_in and now.train.size > layout.lead_room
+  }
+}
+
+// A reason has to be about the move that was tried, as well as true.
+pub spec fn stands_in_the_way(reason: Refusal, move: Move, siding_count: Int) -> Bool {
+  match reason {
+    :finished => true
+    :no_such_siding => move is :throw_switches(siding) and siding >= siding_count
+    :switches_occupied => move is :throw_switches(_)
+    :already_in_siding => move is :push_in
+    :couple_on_lead | :nothing_to_couple => move is :couple
+    :uncouple_on_lead | :nothing_to_uncouple | :siding_full => move is :uncouple
+    :already_on_lead | :lead_too_short => move is :pull_out
+  }
+}
+
 pub spec fn moved(layout: Layout, now: Position, move: Move) -> Position {
   if not is_allowed(layout, now, move) { return now }
   standing = now.sidings[now.route]

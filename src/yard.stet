@@ -72,6 +72,8 @@ pub fn Yard.is_finished(self) -> Bool { @cars.train == @layout.order }
 // Returns why the move can't be made, or none if it can.
 pub fn Yard.refusal(self, move: Move) -> Refusal? {
   claim (result is none) == is_allowed(@layout, @position(), move)
+  claim if result is some(reason) { is_true_of(reason, @layout, @position()) }
+  claim if result is some(reason) { stands_in_the_way(reason, move, @cars.sidings.size) }
 
   if @is_finished() { return :finished }
   match move {
