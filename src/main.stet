@@ -12,6 +12,9 @@ import ./score_file
 import ./scores { Scores }
 import ./view
 
+// Nothing else can write the scores' file, or remove it.
+claim never uses files except [files.read, score_file.save]
+
 // Sort freight cars into a departing train, with as few couplings as you can.
 data Options is cli.Cli {}
 
@@ -28,6 +31,10 @@ fn app_with_saved_scores() -> App {
 }
 
 fn save_scores(edit app: App) {
+  claim identical(app.scores, old app.scores)
+  claim app.saving is :failed
+    or any score_file.save(saved) returned _ { identical(saved, app.scores) }
+
   (app.saving, app.score_trouble) = (:done, "")
   score_file.save(app.scores) catch e {
     (app.saving, app.score_trouble) = (:failed, "Can't save your scores: {e}")

@@ -2,7 +2,7 @@
 import io
 import json
 import settings
-import ./scores { Scores }
+import ./scores { Scores, is_best_of }
 
 fn folder() -> Path {
   settings.path("XDG_STATE_HOME/freight-yard")
@@ -21,15 +21,24 @@ pub fn load() -> Scores {
 // Merges the scores with the file's, since another copy of the game may have saved some meanwhile.
 // A file that can't be read is left as it is.
 pub fn save(scores: Scores) {
+  claim never uses files except [io.make_private_folders, io.update]
+  claim if succeeds { io.update returned _ }
+
   io.make_private_folders(folder())
   io.update("{folder()}/scores.json", wait: 2s, contents => {
-    var merged = if contents is some(saved) {
-      json.decode_saved<Scores>(saved)
-    } else {
-      Scores.new()
+    // What's written reads back as the best of the file's scores and the player's.
+    claim if succeeds {
+      decoded(contents) returns saved and any merged: Scores {
+        json.spells(result, merged) and is_best_of(merged, saved, scores)
+      }
     }
 
+    var merged = decoded(contents)
     merged.merge(scores)
     json.encode(merged).into_bytes()
   })
+}
+
+fn decoded(contents: [u8]?) -> Scores {
+  json.decode_saved<Scores>(contents else return Scores.new())
 }

@@ -11,6 +11,9 @@ const saved_at = "state/freight-yard/scores.json"
 const in_two = "\r2\x1b[Ccu\x1b[D1\x1b[Cc"
 const in_three = "\r\x1b[Ccu\x1b[D2\x1b[Ccu\x1b[D1\x1b[Cc"
 
+const second_yard_in_three =
+  "\x1b[B\r2\x1b[Cc\x1b[D1\x1b[Cu\x1b[D2\x1b[Cu\x1b[D1\x1b[Cc\x1b[D2\x1b[Cc"
+
 fn on_machine(files: [(Str, [u8])] = [], scene: fn()) {
   scenarios.run(
     program.main,
@@ -96,5 +99,39 @@ test "a save that failed is tried again on quitting" with scenarios {
     press(game, in_two, "Can't save your scores")
     set_disk_fault(:ok)
     expect quit(game) == 0 and saved_best("Primrose Halt") == 2
+  })
+}
+
+test "two copies that finish different yards at once keep both scores" with scenarios {
+  on_machine(() => {
+    (first, second) = (start_game(), start_game())
+    simulate(only: [], () => {
+      first.type_text(in_two + "q")
+      second.type_text(second_yard_in_three + "q")
+      expect first.wait_for_exit(1m) == 0 and second.wait_for_exit(1m) == 0
+    })
+
+    expect saved_best("Primrose Halt") == 2 and saved_best("Creamery Spur") == 3
+  })
+}
+
+test "whatever fails during a save, the file has the old scores or the new ones" with scenarios {
+  on_machine([(saved_at, `{"best_by_yard":{"Old Wharf":7,"Primrose Halt":3}}`)], () => {
+    game = start_game()
+    (shown, exit_code) = simulate(() => {
+      game.type_text("\x1b[A" + in_two)
+      _ = becomes_true(5s, () => screen(game).contains("Best 2"))
+      (screen(game), quit(game))
+    })
+
+    power_loss()
+    expect saved_best("Old Wharf") == 7
+
+    // A fault that ends the key's handler takes back the finishing move, and then there's no score.
+    if shown.contains("Best 2") and (exit_code == 0 or not shown.contains("Can't save")) {
+      expect saved_best("Primrose Halt") == 2
+    } else {
+      expect saved_best("Primrose Halt") is some(2 | 3)
+    }
   })
 }

@@ -12,6 +12,7 @@ pub fn Scores.best(self, yard_name: Str) -> Size? { @best_by_yard.get(yard_name)
 // Keeps a score if it's the first for its yard, or better than the one there. Returns whether it
 // was kept.
 pub fn Scores.record(edit self, yard_name: Str, couplings: Size) -> Bool {
+  claim result == (@best(yard_name) != (old self).best(yard_name))
   claim @best(yard_name) == min(couplings, (old self).best(yard_name) else couplings)
   claim every other: Text { other == yard_name or @best(other) == (old self).best(other) }
 
@@ -21,7 +22,19 @@ pub fn Scores.record(edit self, yard_name: Str, couplings: Size) -> Bool {
 }
 
 pub fn Scores.merge(edit self, other: Scores) {
+  claim is_best_of(self, old self, other)
+
   for yard_name, couplings in other.best_by_yard { _ = @record(yard_name, couplings) }
+}
+
+// Each yard has the lower of its two scores, or the only one. No score is lost or made up.
+pub spec fn is_best_of(merged: Scores, first: Scores, second: Scores) -> Bool {
+  every yard_name: Text {
+    merged.best(yard_name) == match (first.best(yard_name), second.best(yard_name)) {
+      (some(one), some(other)) => min(one, other)
+      (one, other) => one else other
+    }
+  }
 }
 
 test "only a better score replaces a best" {
