@@ -1,6 +1,6 @@
 // Works out the fewest couplings that finish a yard, from every arrangement that its cars can
 // reach. The search goes by trips and not by single moves, which leaves far fewer to visit.
-part lower_bound
+part lower_bound, upper_bound
 
 import ./yard { Car, Cars, Layout, Move, Position, Yard, couplings, is_allowed, moved, played }
 
@@ -28,6 +28,10 @@ pub type Solution {
   efforts: List<Effort>,  // One for each arrangement.
 }
   claim is_settled(@start.layout, @arrangements.keys(), @efforts)
+  claim is_attained(@start.layout, @arrangements.keys(), @efforts)
+  claim @arrangements.size > 0
+    and @arrangements.keys()[0] == @start.cars
+    and not @start.is_pushed_in
 
 // Settles a yard whose engine is on the lead. Returns none unless it can be finished from every
 // arrangement that it can reach.
@@ -40,6 +44,10 @@ pub fn solve(take start: Yard) -> Solution? {
   while improve(edit efforts, links) {
     invariant every at, cars in arrangements.keys() {
       if cars.train == start.layout.order { efforts[at] is some(effort) and effort.couplings == 0 }
+    }
+
+    invariant every at, cars in arrangements.keys() {
+      cars.train == start.layout.order or is_offered(efforts[at], links[at], efforts)
     }
   }
 
@@ -192,6 +200,10 @@ fn is_possible(layout: Layout, cars: Cars, trip: Trip) -> Bool {
 
 // Returns the possible trips into a siding, which may include one that changes nothing.
 fn trips_into(layout: Layout, cars: Cars, siding: Size) -> List<Trip> {
+  claim every trip in result {
+    trip.siding == siding and can_keep(layout, cars.train, cars.sidings, siding, trip.keep)
+  }
+
   claim every keep in 0..=cars.train.size + cars.sidings[siding].size {
     if can_keep(layout, cars.train, cars.sidings, siding, keep) {
       result.has(Trip { siding, keep })
@@ -227,10 +239,20 @@ fn explore(layout: Layout, start: Cars) -> Graph {
     has_all_links(layout, result.arrangements.keys(), result.links[at], cars)
   }
 
+  claim every at, cars in result.arrangements.keys() {
+    has_only_trips(layout, result.arrangements.keys(), result.links[at], cars)
+  }
+
+  claim result.arrangements.size > 0 and result.arrangements.keys()[0] == start
+
   var arrangements = Set.of([start]), links = List<List<Link>>()
   while links.size < arrangements.size {
     invariant every at in 0..links.size {
       has_all_links(layout, arrangements.keys(), links[at], arrangements.keys()[at])
+    }
+
+    invariant every at in 0..links.size {
+      has_only_trips(layout, arrangements.keys(), links[at], arrangements.keys()[at])
     }
 
     cars = copy arrangements.key_at(links.size)
@@ -244,12 +266,14 @@ fn explore(layout: Layout, start: Cars) -> Graph {
 fn links_from(layout: Layout, cars: Cars, edit arrangements: Set<Cars>) -> List<Link> {
   claim (old arrangements).keys().is_prefix_of(arrangements.keys())
   claim has_all_links(layout, arrangements.keys(), result, cars)
+  claim has_only_trips(layout, arrangements.keys(), result, cars)
 
   var links = List<Link>()
   if cars.train == layout.order { return links }
   for siding in 0..cars.sidings.size {
     trips = trips_into(layout, cars, siding)
     for done, trip in trips {
+      invariant has_only_trips(layout, arrangements.keys(), links, cars)
       invariant every seen in 0..siding {
         has_links_into(layout, arrangements.keys(), links, cars, seen)
       }
@@ -291,11 +315,19 @@ fn improve(edit efforts: List<Effort?>, links: [List<Link>]) -> Bool {
   }
 
   claim result or every at, effort in efforts { is_best(effort, links[at], efforts) }
+  claim every at, before in old efforts {
+    if is_offered(before, links[at], old efforts) { is_offered(efforts[at], links[at], efforts) }
+  }
 
   var has_improved = false
   for at in reverse 0..links.size {
     for done, link in links[at] {
       invariant has_improved or is_best(efforts[at], links[at][..done], efforts)
+      invariant every other, before in old efforts {
+        if is_offered(before, links[other], old efforts) {
+          is_offered(efforts[other], links[other], efforts)
+        }
+      }
 
       rest = efforts[link.to] else continue
       effort = rest.plus_trip(link.couplings)
