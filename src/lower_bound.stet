@@ -125,6 +125,8 @@ spec fn is_settled(layout: Layout, keys: [Cars], efforts: [Effort]) -> Bool {
 spec fn fits(layout: Layout, now: Position) -> Bool {
   0 <= now.route < now.sidings.size == layout.siding_rooms.size
     and (now.is_pushed_in or now.train.size <= layout.lead_room)
+    and now.train.size + now.sidings[now.route].size
+      <= layout.lead_room + layout.siding_rooms[now.route]
     and every at, siding in now.sidings { siding.size <= layout.siding_rooms[at] }
 }
 
@@ -192,5 +194,22 @@ proof fn at_finish(layout: Layout, keys: [Cars], efforts: [Effort], now: Positio
 
   if now.train == layout.order {
     prove can_keep(layout, now.train, now.sidings, now.route, now.train.size)
+  }
+}
+
+// No moves at all, however many, finish the yard in fewer couplings than the table says.
+proof fn nothing_beats(layout: Layout, keys: [Cars], efforts: [Effort], now: Position, count: Int) {
+  require is_settled(layout, keys, efforts), needs(layout, keys, efforts, now, count)
+  claim every moves: Moves {
+    if finishes(layout, now, moves.list) { moves.list.count_of(:couple) >= count }
+  } by {
+    after_moves(layout, keys, efforts, now, count, moves.list)
+    at_finish(
+      layout,
+      keys,
+      efforts,
+      played(layout, now, moves.list),
+      count - moves.list.count_of(:couple),
+    )
   }
 }

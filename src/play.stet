@@ -23,6 +23,8 @@ pub type Play {
   pub replay: Replay? = none,  // Shown in place of the player's game.
   solution: Frozen<Solution>,  // Shared, since the state is copied at every key.
 }
+  claim @solution.start == @level.start == @game.start
+
   // A refusal is only on show while its reason is true.
   claim if @notice is :refused(reason) {
     is_true_of(reason, @game.yard.layout, @game.yard.position())
@@ -31,6 +33,7 @@ pub type Play {
 // A yard is settled in full before it opens, which takes up to a second for the largest.
 pub fn Play.new(take level: Level) -> Play {
   solution = solver.solve(level.start) else panic("every yard on offer can be finished")
+  proof yard.reaches_itself(level.start)
   par = solution.fewest_couplings(level.start)
   game = Game.new(level.start)
   Play { level, par, game, solution: Frozen.of(solution) }
@@ -80,6 +83,7 @@ pub fn Play.ask_for_hint(edit self) {
 // The solver's route is only shown once the player has finished.
 pub fn Play.start_replay(edit self) {
   if @is_finished() {
+    proof yard.reaches_itself(@level.start)
     @replay = Replay.new(@level.start, @solution.route(@level.start))
   }
 }

@@ -86,3 +86,48 @@ pub spec fn played(layout: Layout, start: Position, moves: [Move]) -> Position {
   last = moves.last() else return start
   moved(layout, played(layout, start, moves[..moves.size - 1]), last)
 }
+
+// Any number of moves, with no limit on how many.
+pub spec data Moves { list: List<Move> }
+
+// The player can get from one yard to the other.
+pub spec fn reaches(start: Yard, yard: Yard) -> Bool {
+  yard.layout == start.layout and any moves: Moves {
+    played(start.layout, start.position(), moves.list) == yard.position()
+  }
+}
+
+pub spec fn finishes(layout: Layout, from: Position, moves: [Move]) -> Bool {
+  played(layout, from, moves).train == layout.order
+}
+
+// What par means, with no word of how it's found: it can be matched, and it can't be beaten.
+pub spec fn is_fewest(layout: Layout, from: Position, count: Int) -> Bool {
+  (any moves: Moves {
+    finishes(layout, from, moves.list) and moves.list.count_of(:couple) == count
+  })
+    and every moves: Moves {
+      if finishes(layout, from, moves.list) { moves.list.count_of(:couple) >= count }
+    }
+}
+
+pub proof fn reaches_itself(start: Yard) {
+  claim reaches(start, start)
+
+  prove played(start.layout, start.position(), Moves { list: [] }.list) == start.position()
+}
+
+pub proof fn one_move_further(start: Yard, yard: Yard, move: Move, next: Yard) {
+  require reaches(start, yard)
+  require next.layout == yard.layout, next.position() == moved(yard.layout, yard.position(), move)
+  claim reaches(start, next)
+
+  prove every moves: Moves {
+    if played(start.layout, start.position(), moves.list) == yard.position() {
+      reaches(start, next)
+    }
+  } by {
+    longer = Moves { list: moves.list + [move] }
+    prove played(start.layout, start.position(), longer.list) == next.position()
+  }
+}

@@ -1,8 +1,11 @@
 // Works out the fewest couplings that finish a yard, from every arrangement that its cars can
 // reach. The search goes by trips and not by single moves, which leaves far fewer to visit.
-part lower_bound, upper_bound
+part lower_bound, upper_bound, hint_proof
 
-import ./yard { Car, Cars, Layout, Move, Position, Yard, couplings, is_allowed, moved, played }
+import ./yard {
+  Car, Cars, Layout, Move, Moves, Position, Yard, couplings, finishes, is_allowed, is_fewest, moved,
+  one_move_further, played, reaches,
+}
 
 // A visit to a siding, after which the engine has `keep` cars.
 pub data Trip { siding: Size, keep: Size }
@@ -15,6 +18,11 @@ pub data Hint { move: Move, trip: Trip }
 data Effort { couplings: u16, trips: u16 }
 
 Effort is Ordered
+
+// The same for a finish that begins with a given trip, which may not fit an Effort's fields.
+data Outlook { couplings: Size, trips: Size }
+
+Outlook is Ordered
 
 // A trip that leads to the arrangement at position `to`.
 data Link { to: u32, couplings: u16 }
@@ -64,54 +72,53 @@ pub fn solve(take start: Yard) -> Solution? {
 // The fewest couplings that finish the yard from a position that was reached from the start.
 pub fn Solution.fewest_couplings(self, yard: Yard) -> Size {
   require yard.layout == @start.layout
-  claim needs(yard.layout, @arrangements.keys(), @efforts, yard.position(), result)
+  proved require reaches(@start, yard)
+  claim is_fewest(yard.layout, yard.position(), result)
+  claim never panics
+  claim terminates
 
+  spec keys = @arrangements.keys()
+  proof reached_is_covered(self, yard)
+  if yard.is_finished() {
+    proof finished_is_fewest(yard.layout, yard.position())
+    return 0
+  }
+
+  proof has_a_way_out(yard.layout, yard.position())
   var fewest: Size? = none
   trips = trips_into(yard.layout, yard.cars, yard.route)
   for done, trip in trips {
     invariant every seen in trips[..done] {
       fewest is some(count)
         and trip_needs(
-          @arrangements.keys(),
-          @efforts,
-          yard.cars.train,
-          yard.cars.sidings,
-          seen.siding,
-          seen.keep,
-          count,
+          keys, @efforts, yard.cars.train, yard.cars.sidings, seen.siding, seen.keep, count,
         )
     }
 
-    needed = @effort_by(yard.cars, trip).couplings
-    if fewest is some(known) and known <= needed { continue }
-    fewest = Size(needed)
-  }
-
-  fewest else panic("a train can always get back out of a siding")
-}
-
-// No moves at all, however many, finish the yard in fewer couplings than the solver says.
-pub proof fn nothing_beats_the_solver(solution: Solution, from: Yard, moves: [Move]) {
-  require from.layout == solution.start.layout
-  claim if solution.fewest_couplings(from) returns fewest {
-    if played(from.layout, from.position(), moves).train == from.layout.order {
-      moves.count_of(:couple) >= fewest
+    invariant if fewest is some(count) {
+      is_enough(yard.layout, keys, @efforts, yard.position(), count)
     }
+
+    needed = @outlook_by(yard, trip).couplings
+    if fewest is some(known) and known <= needed { continue }
+    fewest = needed
   }
 
-  if solution.fewest_couplings(from) returns fewest {
-    keys = solution.arrangements.keys()
-    end = played(from.layout, from.position(), moves)
-    after_moves(from.layout, keys, solution.efforts, from.position(), fewest, moves)
-    at_finish(from.layout, keys, solution.efforts, end, fewest - moves.count_of(:couple))
-  }
+  count = fewest else panic("a train can always get back out of a siding")
+  proof bounds_meet(yard.layout, keys, @efforts, yard.position(), count)
+  count
 }
 
 // Returns the first step toward the best finish, or none if the yard is finished.
 pub fn Solution.hint(self, yard: Yard) -> Hint? {
   require yard.layout == @start.layout
+  proved require reaches(@start, yard)
+  claim @is_hint(yard, result)
+  claim never panics
+  claim terminates
 
   if yard.is_finished() { return none }
+  proof reached_is_covered(self, yard)
   trip = @best_trip(yard)
   Hint { trip, move: next_move(yard, trip) }
 }
@@ -119,46 +126,106 @@ pub fn Solution.hint(self, yard: Yard) -> Hint? {
 // Returns the moves that the hints give, from this position to the finish.
 pub fn Solution.route(self, from: Yard) -> List<Move> {
   require from.layout == @start.layout
+  proved require reaches(@start, from)
   claim played(from.layout, from.position(), result).train == from.layout.order
-  claim couplings(result) == @fewest_couplings(from)
+  claim is_fewest(from.layout, from.position(), result.count_of(:couple))
 
-  var moves = List<Move>(), now = from
-  while @hint(now) is some(hint) {
-    invariant now.layout == from.layout
-      and now.position() == played(from.layout, from.position(), moves)
-
-    if now.refusal(hint.move) is not none { panic("the solver's move broke the rules") }
-    now = now.after(hint.move)
-    moves.push(hint.move)
+  // Each move is the hint for the position that it's made in.
+  claim every at, move in result {
+    any then: Yard {
+      then.position() == played(from.layout, from.position(), result[..at])
+        and reaches(@start, then)
+        and @hint(then)?.move == move
+    }
   }
 
-  if couplings(moves) != @fewest_couplings(from) { panic("the solver's route wasn't the best") }
+  claim never panics
+  claim terminates
+
+  var moves = List<Move>(), now = from, next = @hint(from)
+  spec first = next
+  spec fewest = @distance_by(from, next).couplings
+  while next is some(hint) {
+    invariant reaches(@start, now) and now.position() == played(from.layout, from.position(), moves)
+    invariant @is_hint(now, next) and next == @hint(now)
+    invariant moves.count_of(:couple) + @distance_by(now, next).couplings <= fewest
+    decreases (
+      @distance_by(now, next).couplings,
+      @distance_by(now, next).trips,
+      @distance_by(now, next).stage,
+    )
+
+    spec before = now
+    now = now.after(hint.move)
+    proof one_move_further(@start, before, hint.move, now)
+    moves.push(hint.move)
+    next = @hint(now)
+    proof hints_close_in(self, before, hint, now, next)
+  }
+
+  proof hint_is_fewest(self, from, first)
   moves
 }
 
 // Among trips that are equally good, this prefers to get on with the one that's under way, and not
 // to pull out or throw the switches. Otherwise a hint could undo the one before it.
 fn Solution.best_trip(self, yard: Yard) -> Trip {
-  var trips = List<Trip>()
-  if yard.is_pushed_in {
-    trips = trips_into(yard.layout, yard.cars, yard.route)
-  } else {
-    for siding in 0..yard.cars.sidings.size {
-      trips.append(trips_into(yard.layout, yard.cars, siding))
-    }
+  proved require yard.layout == @start.layout and not yard.is_finished()
+  proved require needs(yard.layout, @arrangements.keys(), @efforts, yard.position(), 0)
+  claim is_best_trip(yard.layout, @arrangements.keys(), @efforts, yard.position(), result)
+  claim never panics
 
-    trips.retain(trip => trip.keep != yard.cars.train.size)
-  }
-
+  proof has_an_option(yard.layout, @arrangements.keys(), @efforts, yard.position())
+  trips = options(yard)
   best = trips.min_by(trip => {
     turns_away = trip.siding != yard.route or trip.keep == yard.cars.train.size
-    (@effort_by(yard.cars, trip), turns_away)
+    (@outlook_by(yard, trip), turns_away)
   })
 
-  best else panic("an unfinished yard has a trip to make")
+  chosen = best else panic("an unfinished yard has a trip to make")
+  spec (keys, now) = (@arrangements.keys(), yard.position())
+  prove every other: Plan {
+    if is_plan(yard.layout, keys, now, other) {
+      not is_nearer(
+        other.distance(@efforts, now),
+        plan_for(keys, now, chosen).distance(@efforts, now),
+      )
+    }
+  } by {
+    prove trips.has(other.trip)
+    prove other.distance(@efforts, now).couplings == @outlook_by(yard, other.trip).couplings
+    prove other.distance(@efforts, now).trips == @outlook_by(yard, other.trip).trips
+    prove @outlook_by(yard, chosen) <= @outlook_by(yard, other.trip)
+  }
+
+  chosen
+}
+
+// The trips that can come next, or that can be the one under way.
+fn options(yard: Yard) -> List<Trip> {
+  claim every trip: Trip {
+    result.has(trip) == is_option(yard.layout, yard.position(), trip)
+  }
+
+  if yard.is_pushed_in { return trips_into(yard.layout, yard.cars, yard.route) }
+  var trips = List<Trip>()
+  for siding in 0..yard.cars.sidings.size {
+    invariant every trip: Trip {
+      trips.has(trip)
+        == (trip.siding < siding
+          and can_keep(yard.layout, yard.cars.train, yard.cars.sidings, trip.siding, trip.keep))
+    }
+
+    trips.append(trips_into(yard.layout, yard.cars, siding))
+  }
+
+  trips.retain(trip => trip.keep != yard.cars.train.size)
+  trips
 }
 
 fn next_move(yard: Yard, trip: Trip) -> Move {
+  claim result == first_move(yard.position(), trip)
+
   if trip.siding != yard.route { return :throw_switches(trip.siding) }
   if not yard.is_pushed_in { return :push_in }
   if trip.keep > yard.cars.train.size { return :couple }
@@ -166,20 +233,27 @@ fn next_move(yard: Yard, trip: Trip) -> Move {
 }
 
 // What it takes to finish, if this trip comes first.
-fn Solution.effort_by(self, cars: Cars, trip: Trip) -> Effort {
-  claim trip_needs(
-    @arrangements.keys(),
-    @efforts,
-    cars.train,
-    cars.sidings,
-    trip.siding,
-    trip.keep,
-    result.couplings,
-  )
+fn Solution.outlook_by(self, yard: Yard, trip: Trip) -> Outlook {
+  proved require any end in 0..@efforts.size {
+    ends_at(yard.layout, @arrangements.keys(), yard.cars.train, yard.cars.sidings, trip, end)
+  }
 
-  at = @arrangements.position(after_trip(cars, trip)) else panic("the search reached everything")
-  if trip.keep == cars.train.size { return @efforts[at] }
-  @efforts[at].plus_trip(couplings_for(cars, trip))
+  claim every end in 0..@efforts.size {
+    if ends_at(yard.layout, @arrangements.keys(), yard.cars.train, yard.cars.sidings, trip, end) {
+      distance(yard.position(), trip, @efforts[end]).couplings == result.couplings
+        and distance(yard.position(), trip, @efforts[end]).trips == result.trips
+    }
+  }
+
+  claim never panics
+
+  at = @arrangements.position(after_trip(yard.cars, trip))
+    else panic("the search reached everything")
+  rest = @efforts[at]
+  Outlook {
+    couplings: Size(rest.couplings) + couplings_for(yard.cars, trip),
+    trips: Size(rest.trips) + if trip.keep == yard.cars.train.size { 0 } else { 1 },
+  }
 }
 
 fn Effort.plus_trip(self, added_couplings: u16) -> Effort {
@@ -188,8 +262,9 @@ fn Effort.plus_trip(self, added_couplings: u16) -> Effort {
 
 // A trip has to leave no more than the siding holds, and then either pull out or finish the yard.
 fn is_possible(layout: Layout, cars: Cars, trip: Trip) -> Bool {
-  require cars.sidings.size == layout.siding_rooms.size
+  proved require trip.siding < cars.sidings.size == layout.siding_rooms.size
   claim result == can_keep(layout, cars.train, cars.sidings, trip.siding, trip.keep)
+  claim never panics
 
   standing = cars.sidings[trip.siding]
   left = cars.train.size + standing.size - trip.keep
@@ -200,6 +275,8 @@ fn is_possible(layout: Layout, cars: Cars, trip: Trip) -> Bool {
 
 // Returns the possible trips into a siding, which may include one that changes nothing.
 fn trips_into(layout: Layout, cars: Cars, siding: Size) -> List<Trip> {
+  proved require siding < cars.sidings.size == layout.siding_rooms.size
+  claim never panics
   claim every trip in result {
     trip.siding == siding and can_keep(layout, cars.train, cars.sidings, siding, trip.keep)
   }
@@ -220,6 +297,9 @@ fn trips_into(layout: Layout, cars: Cars, siding: Size) -> List<Trip> {
 }
 
 fn after_trip(cars: Cars, trip: Trip) -> Cars {
+  proved require trip.siding < cars.sidings.size
+    and trip.keep <= cars.train.size + cars.sidings[trip.siding].size
+  claim never panics
   claim is_after_trip(result, cars.train, cars.sidings, trip.siding, trip.keep)
 
   var after = cars
@@ -234,6 +314,7 @@ fn couplings_for(cars: Cars, trip: Trip) -> u16 {
 }
 
 fn explore(layout: Layout, start: Cars) -> Graph {
+  proved require start.sidings.size == layout.siding_rooms.size
   claim result.links.size == result.arrangements.size
   claim every at, cars in result.arrangements.keys() {
     has_all_links(layout, result.arrangements.keys(), result.links[at], cars)
@@ -247,6 +328,7 @@ fn explore(layout: Layout, start: Cars) -> Graph {
 
   var arrangements = Set.of([start]), links = List<List<Link>>()
   while links.size < arrangements.size {
+    invariant every cars in arrangements.keys() { cars.sidings.size == layout.siding_rooms.size }
     invariant every at in 0..links.size {
       has_all_links(layout, arrangements.keys(), links[at], arrangements.keys()[at])
     }
@@ -264,6 +346,11 @@ fn explore(layout: Layout, start: Cars) -> Graph {
 
 // Adds any new arrangements that the links lead to.
 fn links_from(layout: Layout, cars: Cars, edit arrangements: Set<Cars>) -> List<Link> {
+  proved require cars.sidings.size == layout.siding_rooms.size
+  claim every added in arrangements.keys()[old arrangements.size..] {
+    added.sidings.size == cars.sidings.size
+  }
+
   claim (old arrangements).keys().is_prefix_of(arrangements.keys())
   claim has_all_links(layout, arrangements.keys(), result, cars)
   claim has_only_trips(layout, arrangements.keys(), result, cars)
@@ -294,6 +381,8 @@ fn links_from(layout: Layout, cars: Cars, edit arrangements: Set<Cars>) -> List<
 
 fn position_or_add(edit arrangements: Set<Cars>, take cars: Cars) -> Size {
   claim (old arrangements).keys().is_prefix_of(arrangements.keys())
+  claim arrangements.keys() == (old arrangements).keys()
+    or arrangements.keys() == (old arrangements).keys() + [old cars]
   claim result < arrangements.size and arrangements.keys()[result] == old cars
 
   if arrangements.position(cars) is some(at) { return at }
@@ -323,11 +412,6 @@ fn improve(edit efforts: List<Effort?>, links: [List<Link>]) -> Bool {
   for at in reverse 0..links.size {
     for done, link in links[at] {
       invariant has_improved or is_best(efforts[at], links[at][..done], efforts)
-      invariant every other, before in old efforts {
-        if is_offered(before, links[other], old efforts) {
-          is_offered(efforts[other], links[other], efforts)
-        }
-      }
 
       rest = efforts[link.to] else continue
       effort = rest.plus_trip(link.couplings)

@@ -85,6 +85,10 @@ test "leaving cars is free" {
   expect par_of(yard_of(2, [2, 2], "BT", [".B", "T"])) == 2
 }
 
+test "a yard that starts finished takes no couplings" {
+  expect par_of(yard_of(1, [2, 1], "", ["BT", ""])) == 0
+}
+
 test "a yard that can't be finished has no solution" {
   expect solve(yard_of(2, [2], "TB", ["BT"])) is none         // There's nowhere to swap them.
   expect solve(yard_of(2, [2, 2], "BC", ["BT", ""])) is none  // There's no coal hopper.

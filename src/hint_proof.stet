@@ -1,0 +1,120 @@
+part of solver
+
+// Why the hints lead to a best finish, and never go round in a circle. None of this is built into
+// the game.
+//
+// A hint begins the plan that's nearest the finish. That move leaves a plan that's nearer still, so
+// the next hint's is nearer too.
+
+spec fn plan_for(keys: [Cars], now: Position, trip: Trip) -> Plan {
+  end = keys.find_where(cars => is_after_trip(cars, now.train, now.sidings, trip.siding, trip.keep))
+  Plan { trip, end: end else -1 }
+}
+
+// No plan is nearer the finish than this trip's.
+spec fn is_best_trip(
+  layout: Layout,
+  keys: [Cars],
+  efforts: [Effort],
+  now: Position,
+  trip: Trip,
+) -> Bool {
+  plan = plan_for(keys, now, trip)
+  is_plan(layout, keys, now, plan) and every other: Plan {
+    if is_plan(layout, keys, now, other) {
+      not is_nearer(other.distance(efforts, now), plan.distance(efforts, now))
+    }
+  }
+}
+
+// There's a hint until the yard is finished, which is the first move of a best trip.
+spec fn Solution.is_hint(self, yard: Yard, next: Hint?) -> Bool {
+  hint = next else return yard.is_finished()
+  not yard.is_finished()
+    and is_best_trip(yard.layout, @arrangements.keys(), @efforts, yard.position(), hint.trip)
+    and hint.move == first_move(yard.position(), hint.trip)
+}
+
+spec fn Solution.distance_by(self, yard: Yard, next: Hint?) -> Distance {
+  hint = next else return Distance { couplings: 0, trips: 0, stage: 0 }
+  plan_for(@arrangements.keys(), yard.position(), hint.trip).distance(@efforts, yard.position())
+}
+
+proof fn ends_in_the_table(
+  layout: Layout,
+  keys: [Cars],
+  efforts: [Effort],
+  now: Position,
+  trip: Trip,
+) {
+  require siding_needs(layout, keys, efforts, now.train, now.sidings, trip.siding, 0)
+  require can_keep(layout, now.train, now.sidings, trip.siding, trip.keep)
+  claim ends_at(layout, keys, now.train, now.sidings, trip, plan_for(keys, now, trip).end)
+}
+
+// An unfinished yard has a trip to make, and the table knows where each one ends.
+proof fn has_an_option(layout: Layout, keys: [Cars], efforts: [Effort], now: Position) {
+  require is_exact(layout, keys, efforts),
+    needs(layout, keys, efforts, now, 0),
+    now.train != layout.order
+  claim any trip: Trip { is_option(layout, now, trip) }
+  claim every trip: Trip {
+    if is_option(layout, now, trip) { is_plan(layout, keys, now, plan_for(keys, now, trip)) }
+  } by {
+    if trip.siding != now.route {
+      after_move(layout, keys, efforts, now, 0, :throw_switches(trip.siding))
+    }
+  }
+
+  has_a_way_out(layout, now)
+}
+
+// A hint is a move that's allowed, spends no coupling in vain, and brings the finish nearer.
+proof fn hints_close_in(solution: Solution, yard: Yard, hint: Hint, after: Yard, next: Hint?) {
+  require reaches(solution.start, yard), solution.is_hint(yard, hint), solution.is_hint(after, next)
+  require after.layout == yard.layout,
+    after.position() == moved(yard.layout, yard.position(), hint.move)
+  claim is_allowed(yard.layout, yard.position(), hint.move)
+  claim next is none
+    or is_nearer(solution.distance_by(after, next), solution.distance_by(yard, hint))
+  claim solution.distance_by(after, next).couplings + Int(hint.move is :couple)
+    <= solution.distance_by(yard, hint).couplings
+
+  keys = solution.arrangements.keys()
+  reached_is_covered(solution, yard)
+  one_move_nearer(
+    yard.layout,
+    keys,
+    solution.efforts,
+    yard.position(),
+    plan_for(keys, yard.position(), hint.trip),
+  )
+}
+
+// No finish takes fewer couplings than the hint's trip leads to.
+proof fn hint_is_fewest(solution: Solution, yard: Yard, next: Hint?) {
+  require reaches(solution.start, yard), solution.is_hint(yard, next)
+  claim every moves: Moves {
+    if finishes(yard.layout, yard.position(), moves.list) {
+      moves.list.count_of(:couple) >= solution.distance_by(yard, next).couplings
+    }
+  }
+
+  if next is not none {
+    keys = solution.arrangements.keys()
+    reached_is_covered(solution, yard)
+    (layout, efforts, now) = (yard.layout, solution.efforts, yard.position())
+    count = solution.distance_by(yard, next).couplings
+    prove every keep in 0..=now.train.size + now.sidings[now.route].size {
+      if can_keep(layout, now.train, now.sidings, now.route, keep) {
+        trip_needs(keys, efforts, now.train, now.sidings, now.route, keep, count)
+      }
+    } by {
+      plan = plan_for(keys, now, Trip { siding: now.route, keep })
+      ends_in_the_table(layout, keys, efforts, now, plan.trip)
+      has_a_plan(layout, keys, efforts, now, plan)
+    }
+
+    nothing_beats(layout, keys, efforts, now, count)
+  }
+}
