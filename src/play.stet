@@ -2,9 +2,9 @@
 import ./game { Game }
 import ./levels { Level }
 import ./motion { Motion }
-import ./replay { Replay }
+import ./replay { Control, Replay }
 import ./solver { Hint, Solution }
-import ./yard { Move, Refusal, couplings, is_true_of }
+import ./yard { Move, Moves, Refusal, finishes, is_fewest, is_true_of, played, played_in_turn }
 
 pub type Notice =
   | story
@@ -20,10 +20,28 @@ pub type Play {
   pub readonly game: Game,
   pub readonly notice: Notice = :story,
   pub readonly motion: Motion = Motion.standing(),
-  pub replay: Replay? = none,  // Shown in place of the player's game.
-  solution: Frozen<Solution>,  // Shared, since the state is copied at every key.
+  pub readonly replay: Replay? = none,  // Shown in place of the player's game.
+  solution: Frozen<Solution>,           // Shared, since the state is copied at every key.
 }
+  // The game, the solver's answers and par are all for this yard, and it never becomes another.
   claim @solution.start == @level.start == @game.start
+  claim is_fewest(@level.start.layout, @level.start.position(), @par)
+  claim every method { @level == old @level and @par == old @par }
+
+  // A hint is only on show in the position that it's for. Its total is the best that's left.
+  claim if @notice is :hint(hint, best_total) {
+    @solution.hint(@game.yard) == hint
+      and is_fewest(
+        @game.yard.layout,
+        @game.yard.position(),
+        best_total - @game.moves.count_of(:couple),
+      )
+  }
+
+  // A replay finishes this yard at par.
+  claim if @replay is some(replay) {
+    replay.game.start == @level.start and replay.route.count_of(:couple) == @par
+  }
 
   // A refusal is only on show while its reason is true.
   claim if @notice is :refused(reason) {
@@ -32,6 +50,8 @@ pub type Play {
 
 // A yard is settled in full before it opens, which takes up to a second for the largest.
 pub fn Play.new(take level: Level) -> Play {
+  claim result.level == old level and result.game.moves.is_empty()
+
   solution = solver.solve(level.start) else panic("every yard on offer can be finished")
   proof yard.reaches_itself(level.start)
   par = solution.fewest_couplings(level.start)
@@ -67,14 +87,17 @@ pub fn Play.throw_switches_by(edit self, step: Int) {
 }
 
 pub fn Play.undo(edit self) {
+  claim @game.moves == (old @game).moves[..max(old @game.moves.size - 1, 0)]
+
   @notice = if @game.undo() is some(move) { :undone(move) } else { :nothing_to_undo }
   @motion = Motion.standing()
 }
 
-// The total comes from playing the hints out, so a hint is checked before it's shown.
 pub fn Play.ask_for_hint(edit self) {
+  claim @game == old @game and (@notice is :hint(_, _)) == not @is_finished()
+
   @notice = if @solution.hint(@game.yard) is some(hint) {
-    :hint(hint, @game.couplings() + couplings(@solution.route(@game.yard)))
+    :hint(hint, @game.couplings() + @solution.fewest_couplings(@game.yard))
   } else {
     :refused(:finished)
   }
@@ -82,13 +105,30 @@ pub fn Play.ask_for_hint(edit self) {
 
 // The solver's route is only shown once the player has finished.
 pub fn Play.start_replay(edit self) {
+  claim @game == old @game
+  claim if @is_finished() { @replay is some(replay) and replay.game.moves.is_empty() }
+
   if @is_finished() {
     proof yard.reaches_itself(@level.start)
     @replay = Replay.new(@level.start, @solution.route(@level.start))
   }
 }
 
+pub fn Play.control_replay(edit self, control: Control) {
+  claim @game == old @game
+
+  if edit @replay is some(replay) { replay.control(control) }
+}
+
+pub fn Play.close_replay(edit self) {
+  claim @game == old @game
+
+  @replay = none
+}
+
 pub fn Play.restart(edit self) {
+  claim @game.moves.is_empty()
+
   @game = Game.new(@level.start)
   @notice = :story
   @motion = Motion.standing()
@@ -97,6 +137,27 @@ pub fn Play.restart(edit self) {
 pub fn Play.is_moving(self) -> Bool { (@replay?.motion else @motion).is_moving() }
 
 pub fn Play.animate(edit self) {
+  claim @game == old @game
+
   @motion.advance()
-  if edit @replay is some(replay) { replay.motion.advance() }
+  if edit @replay is some(replay) { replay.animate() }
+}
+
+// So the player is never told that a finish, or the best one that's left, is under par.
+pub proof fn nothing_shown_beats_par(play: Play) {
+  spec made = play.game.moves
+
+  claim if play.is_finished() { made.count_of(:couple) >= play.par }
+  claim if play.notice is :hint(_, best_total) { best_total >= play.par }
+
+  (layout, start) = (play.level.start.layout, play.level.start.position())
+  prove played(layout, start, Moves { list: made }.list) == play.game.yard.position()
+  prove every rest: Moves {
+    if finishes(layout, play.game.yard.position(), rest.list) {
+      made.count_of(:couple) + rest.list.count_of(:couple) >= play.par
+    }
+  } by {
+    played_in_turn(layout, start, made, rest.list)
+    prove finishes(layout, start, Moves { list: made + rest.list }.list)
+  }
 }

@@ -6,12 +6,13 @@ import ./replay { Replay }
 import ./words
 import ./yard_screen
 
-pub fn handle_key(edit replay: Replay, key: Key) {
+pub fn handle_key(edit play: Play, key: Key) {
   match key {
-    :char(' ') => replay.toggle_pause()
-    :right => replay.step_forward()
-    :left => replay.step_back()
-    :char('r') => replay.restart()
+    :char(' ') => play.control_replay(:toggle_pause)
+    :right => play.control_replay(:step_forward)
+    :left => play.control_replay(:step_back)
+    :char('r') => play.control_replay(:restart)
+    :escape | :char('s') => play.close_replay()
     else => {}
   }
 }

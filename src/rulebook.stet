@@ -131,3 +131,12 @@ pub proof fn one_move_further(start: Yard, yard: Yard, move: Move, next: Yard) {
     prove played(start.layout, start.position(), longer.list) == next.position()
   }
 }
+
+// None of the moves is refused.
+pub spec fn are_allowed(layout: Layout, from: Position, moves: [Move]) -> Bool {
+  every at, move in moves { is_allowed(layout, played(layout, from, moves[..at]), move) }
+}
+
+pub proof fn played_in_turn(layout: Layout, from: Position, first: [Move], rest: [Move]) {
+  claim played(layout, from, first + rest) == played(layout, played(layout, from, first), rest)
+}

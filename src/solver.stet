@@ -3,8 +3,8 @@
 part lower_bound, upper_bound, hint_proof
 
 import ./yard {
-  Car, Cars, Layout, Move, Moves, Position, Yard, couplings, finishes, is_allowed, is_fewest, moved,
-  one_move_further, played, reaches,
+  Car, Cars, Layout, Move, Moves, Position, Yard, are_allowed, couplings, finishes, is_allowed,
+  is_fewest, moved, one_move_further, played, reaches,
 }
 
 // A visit to a siding, after which the engine has `keep` cars.
@@ -127,7 +127,8 @@ pub fn Solution.hint(self, yard: Yard) -> Hint? {
 pub fn Solution.route(self, from: Yard) -> List<Move> {
   require from.layout == @start.layout
   proved require reaches(@start, from)
-  claim played(from.layout, from.position(), result).train == from.layout.order
+  claim are_allowed(from.layout, from.position(), result)
+    and finishes(from.layout, from.position(), result)
   claim is_fewest(from.layout, from.position(), result.count_of(:couple))
 
   // Each move is the hint for the position that it's made in.
@@ -147,6 +148,7 @@ pub fn Solution.route(self, from: Yard) -> List<Move> {
   spec fewest = @distance_by(from, next).couplings
   while next is some(hint) {
     invariant reaches(@start, now) and now.position() == played(from.layout, from.position(), moves)
+    invariant are_allowed(from.layout, from.position(), moves)
     invariant @is_hint(now, next) and next == @hint(now)
     invariant moves.count_of(:couple) + @distance_by(now, next).couplings <= fewest
     decreases (

@@ -31,8 +31,8 @@ pub fn show(edit app: App) {
 // A timer only runs while something is moving, so an idle screen takes no work.
 fn run_timers(edit play: Play) {
   if play.is_moving() and ui.every("motion", motion.tick_time) { play.animate() }
-  if edit play.replay is some(replay) and replay.is_running() and ui.every("replay", replay_pace) {
-    replay.advance()
+  if play.replay is some(replay) and replay.is_running() and ui.every("replay", replay_pace) {
+    play.control_replay(:advance)
   }
 }
 
@@ -44,16 +44,7 @@ fn handle_key(edit app: App, key: Key) {
   }
 
   edit play = app.play else return list_screen.handle_key(edit app, key)
-  if edit play.replay is some(replay) {
-    if key is :escape | :char('s') {
-      play.replay = none
-    } else {
-      replay_screen.handle_key(edit replay, key)
-    }
-
-    return
-  }
-
+  if play.replay is not none { return replay_screen.handle_key(edit play, key) }
   match key {
     :char('y') | :escape => app.show_list()
     :char('n') | :enter if play.is_finished() => app.open_next()
