@@ -6,34 +6,56 @@ import ./scores { Scores }
 // `due` lasts only until main has tried to save.
 pub type Saving = done | due | failed
 
-pub data App {
-  scores: Scores,
-  saving: Saving = :done,
-  score_trouble: Text = "",  // Why the scores couldn't be read or saved.
-  selected: Size,            // A position in `levels.all`.
-  play: Play? = none,        // The selected yard, or none while the list of yards is showing.
-  set_aside: Play? = none,   // The yard that the player last left unfinished.
-  shows_help: Bool = false,
+pub type App {
+  pub readonly scores: Scores,
+  pub saving: Saving = :done,
+  pub score_trouble: Text = "",  // Why the scores couldn't be read or saved.
+  pub readonly selected: Size,   // A position in `levels.all`.
+  pub play: Play? = none,        // The selected yard, or none while the list of yards is showing.
+  set_aside: Play? = none,       // The yard that the player last left unfinished.
+  pub shows_help: Bool = false,
 }
+  // Only a finish changes a score.
+  claim every method except [record_if_finished] { identical(@scores, old @scores) }
 
 // Selects the first yard that hasn't been finished.
 pub fn App.new(take scores: Scores) -> App {
+  claim identical(result.scores, old scores) and result.play is none
+
   selected = levels.all.find_where(level => scores.best(level.name) is none) else 0
   App { scores, selected }
 }
 
 // The list wraps around at each end.
 pub fn App.select_by(edit self, step: Int) {
+  claim identical(self, App { ..old self, selected: @selected })
+
   @selected = (@selected + step).floor_mod(levels.all.size)
 }
 
+// Opens the yard as the player left it, if it's the one that was set aside, or else at its start.
 pub fn App.open_selected(edit self) {
+  claim @selected == old @selected
+  claim @play is some(opened) and opened.level == levels.all[@selected]
+  claim if old @set_aside is some(earlier) and earlier.level == levels.all[@selected] {
+    identical(@play, old @set_aside) and @set_aside is none
+  } else {
+    @play is some(opened) and opened.game.moves.is_empty() and identical(@set_aside, old @set_aside)
+  }
+
   level = levels.all[@selected]
-  is_resuming = @set_aside is some(earlier) and earlier.level.name == level.name
+  is_resuming = @set_aside is some(earlier) and earlier.level == level
   @play = if is_resuming { @set_aside.take() } else { Play.new(level) }
 }
 
 pub fn App.show_list(edit self) {
+  claim @play is none and @selected == old @selected
+  claim if old @play is some(left) and not left.game.moves.is_empty() and not left.is_finished() {
+    identical(@set_aside, old @play)
+  } else {
+    identical(@set_aside, old @set_aside)
+  }
+
   if @play.take() is some(left) and not left.game.moves.is_empty() and not left.is_finished() {
     @set_aside = left
   }
@@ -41,6 +63,10 @@ pub fn App.show_list(edit self) {
 
 // After the last yard, this goes back to the list.
 pub fn App.open_next(edit self) {
+  claim if @play is some(opened) {
+    opened.level == levels.all[@selected] and @selected == old @selected + 1
+  }
+
   @show_list()
   if @selected + 1 < levels.all.size {
     @selected += 1
@@ -49,7 +75,29 @@ pub fn App.open_next(edit self) {
 }
 
 pub fn App.record_if_finished(edit self) {
+  claim @has_recorded(old self) and identical(@play, old @play) and @selected == old @selected
+
   if @play is some(current) and current.is_finished() {
     if @scores.record(current.level.name, current.game.couplings()) { @saving = :due }
   }
+}
+
+// If the open yard is finished, its best is now the lower of that game's count and the best from
+// `before`. No other score has changed, and a save is due if that one has.
+pub spec fn App.has_recorded(self, before: App) -> Bool {
+  every yard_name: Text {
+    earlier = before.scores.best(yard_name)
+    if @play is some(current) and current.is_finished() and current.level.name == yard_name {
+      count = current.game.moves.count_of(:couple)
+      @scores.best(yard_name) == min(count, earlier else count)
+        and (@scores.best(yard_name) == earlier or @saving is :due)
+    } else {
+      @scores.best(yard_name) == earlier
+    }
+  }
+}
+
+// The yard that's open is the one that's selected in the list.
+pub spec fn App.is_on_selected(self) -> Bool {
+  if @play is some(current) { levels.all.get(@selected) == current.level }
 }

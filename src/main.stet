@@ -24,7 +24,9 @@ const time_to_stop = 5s
 // The game can be played without the saved scores, so a failure is only shown.
 fn app_with_saved_scores() -> App {
   saved = score_file.load() catch e {
-    return App { ..App.new(Scores.new()), score_trouble: "Can't read your scores: {e}" }
+    var app = App.new(Scores.new())
+    app.score_trouble = "Can't read your scores: {e}"
+    return app
   }
 
   App.new(saved)

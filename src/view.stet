@@ -18,6 +18,13 @@ const replay_pace = 800ms
 
 // This runs again after every key or timer, so change the state only inside a handler.
 pub fn show(edit app: App) {
+  claim if (old app).is_on_selected() { app.is_on_selected() }
+  claim every yard_name: Text {
+    if (old app).scores.best(yard_name) is some(was) {
+      app.scores.best(yard_name) is some(now) and now <= was
+    }
+  }
+
   ui.intercept_keys(event => {
     :key(key, :plain) = event else return false
     handle_key(edit app, if key is :char(letter) { :char(letter.lower_ascii()) } else { key })
@@ -30,6 +37,8 @@ pub fn show(edit app: App) {
 
 // A timer only runs while something is moving, so an idle screen takes no work.
 fn run_timers(edit play: Play) {
+  claim play.game == old play.game and play.level == old play.level
+
   if play.is_moving() and ui.every("motion", motion.tick_time) { play.animate() }
   if play.replay is some(replay) and replay.is_running() and ui.every("replay", replay_pace) {
     play.control_replay(:advance)
@@ -37,6 +46,15 @@ fn run_timers(edit play: Play) {
 }
 
 fn handle_key(edit app: App, key: Key) {
+  claim app.has_recorded(old app)
+  claim app.saving is :due or app.saving == old app.saving
+  claim if (old app).is_on_selected() { app.is_on_selected() }
+
+  pass_to_screen(edit app, key)
+  app.record_if_finished()
+}
+
+fn pass_to_screen(edit app: App, key: Key) {
   if key == :char('q') { return ui.quit() }
   if app.shows_help or key == :char('?') {
     app.shows_help = not app.shows_help
@@ -50,8 +68,6 @@ fn handle_key(edit app: App, key: Key) {
     :char('n') | :enter if play.is_finished() => app.open_next()
     else => yard_screen.handle_key(edit play, key)
   }
-
-  app.record_if_finished()
 }
 
 fn draw(edit frame: Frame, app: App) {
