@@ -1,6 +1,8 @@
 // A Session runs the view with no terminal.
 import ./levels
 import ./scores { Scores }
+import ./solver
+import ./yard { Move, Yard }
 
 // In the keys that a test types, > and < stand for the arrows that push in and pull out, and ^ and
 // _ for up and down.
@@ -223,4 +225,157 @@ test "no keys or sizes break the screen, or spoil a best score" (
   player.press("\r" + at_par)
   for choice in choices.first_items(60) { player.press("{keys[choice % keys.size]}") }
   expect player.app.scores.best("Primrose Halt") == 2
+}
+
+// The first three yards are quick to solve, and differ in par and in their number of sidings.
+type SmallYard = Size where it < 3
+
+type Step =
+  | key(MoveKey)
+  | undo
+  | restart
+  | hint
+  | finish  // by following the hints
+  | watch_replay
+  | read_help
+  | go_to(SmallYard)
+
+type Steps = List<Step> where it.size <= 25
+
+table MoveKey | key: Str | move: Move {
+  first       | "1"      | :throw_switches(0)
+  second      | "2"      | :throw_switches(1)
+  third       | "3"      | :throw_switches(2)
+  push_in     | ">"      | :push_in
+  couple      | "c"      | :couple
+  uncouple    | "u"      | :uncouple
+  pull_out    | "<"      | :pull_out
+}
+
+// What the player could have written down as they played.
+type Logbook {
+  open: SmallYard = 0,
+  moves: List<Move> = [],
+  set_aside: (SmallYard, List<Move>)? = none,
+  bests: [Size?; 3] = [none; 3],
+}
+
+fn Logbook.yard(self) -> Yard { levels.all[@open].start.after_all(@moves) }
+
+fn Logbook.count(self) -> Size { @moves.count(move => move == :couple) }
+
+fn Logbook.make(edit self, move: Move) {
+  if @yard().refusal(move) is not none { return }
+  @moves.push(move)
+  if @yard().is_finished() { @bests[@open] = min(@count(), @bests[@open] else @count()) }
+}
+
+fn Logbook.go_to(edit self, next: SmallYard) {
+  if not @moves.is_empty() and not @yard().is_finished() { @set_aside = (@open, copy @moves) }
+  (@open, @moves) = (next, [])
+  if @set_aside is some((left, moves)) and left == next {
+    (@moves, @set_aside) = (copy moves, none)
+  }
+}
+
+// This solves the yard afresh, so it shares nothing with the solution that the game keeps.
+fn Logbook.best_total(self) -> Size {
+  solution = solver.solve(levels.all[@open].start) else panic("it can be finished")
+  @count() + solution.fewest_couplings(@yard())
+}
+
+fn Logbook.expect_yard_screen(self, screen: Str) {
+  level = levels.all[@open]
+  best = if @bests[@open] is some(count) { " Best {count}" } else { "" }
+  expect screen.lines()[0].words().list().join(" ")
+    == "{level.name} Couplings {@count()} Par {level.par}{best}"
+
+  for at, siding in @yard().cars.sidings {
+    row = screen.lines().find_where(line => line.contains("[{at + 1}]")) else panic("it's unmarked")
+    expect screen.lines()[row + 1]
+      .contains("{siding.size} of {level.start.layout.siding_rooms[at]}")
+  }
+}
+
+fn Logbook.expect_outlook(self, screen: Str) {
+  over_par = @best_total() - levels.all[@open].par
+  expect screen.contains(
+    if @yard().is_finished() {
+      "The train has left."
+    } else if over_par == 0 {
+      "You can still make par."
+    } else {
+      "The best finish from here is {@best_total()} couplings, which is {over_par} over par."
+    }
+  )
+}
+
+fn Logbook.expect_list(self, screen: Str) {
+  for at, best in @bests {
+    level = levels.all[at]
+    row = screen.lines().first_where(line => line.contains(level.name)) else panic("it's unlisted")
+    score = if best is some(count) { "{count}" } else { "-" }
+    star = if best == level.par { " ★" } else { "" }
+    expect row.words().list().join(" ").ends_with(" {level.par} {score}{star}")
+  }
+}
+
+fn play_beside_logbook(steps: [Step]) {
+  var player = Player.new(), logbook = Logbook {}
+  player.press("\r")
+  for step in steps {
+    match step {
+      :key(pressed) => {
+        player.press(pressed.key)
+        logbook.make(pressed.move)
+      }
+      :undo => {
+        player.press("z")
+        _ = logbook.moves.pop()
+      }
+      :restart => {
+        player.press("r")
+        logbook.moves.clear()
+      }
+      :hint => logbook.expect_outlook(player.press("h"))
+      :finish => {
+        promised = logbook.best_total()
+        while not logbook.yard().is_finished() {
+          key = hinted_key(player.press("h"))
+          player.press(key)
+          logbook.make(
+            (MoveKey.all.first_where(each => each.key == key) else panic("no such key")).move
+          )
+        }
+
+        expect logbook.count() == promised
+      }
+      :watch_replay => if logbook.yard().is_finished() {
+        par = levels.all[logbook.open].par
+        screen = player.press("s>>><r" + ">".repeat(40))
+        expect screen.contains("Couplings {par}   Par {par}") and screen.contains("that's par")
+        player.press("s")
+      }
+      :read_help => player.press("?c")
+      :go_to(next) => {
+        logbook.expect_list(player.press("y"))
+        player.press("^".repeat(logbook.open) + "_".repeat(next) + "\r")
+        logbook.go_to(next)
+      }
+    }
+
+    logbook.expect_yard_screen(player.press(""))
+  }
+}
+
+test "the numbers on the screen agree with a logbook of the player's moves" (steps: Steps) {
+  set_time_limit(120s)
+  play_beside_logbook(steps)
+}
+
+test "a wasted coupling follows its yard through a visit to another, a replay, undo and restart" {
+  wasted: List<Step> = [:key(:push_in), :key(:couple), :key(:uncouple), :hint]
+  elsewhere: List<Step> = [:go_to(2), :finish, :watch_replay, :go_to(1), :go_to(0), :hint]
+  again: List<Step> = [:finish, :watch_replay, :undo, :hint, :restart, :hint, :finish, :go_to(2)]
+  play_beside_logbook(wasted + elsewhere + again)
 }
