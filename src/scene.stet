@@ -35,9 +35,12 @@ pub fn draw(edit frame: Frame, plan: TrackPlan, yard: Yard, motion: Motion) {
 
   draw_track(edit frame, plan, yard.route, set_rail)
   draw_lead(edit frame, plan, yard)
-  for siding in 0..yard.cars.sidings.size { draw_siding(edit frame, plan, yard, siding) }
+
+  // Where the tracks are close, the smoke reaches the next one, so it goes behind what stands
+  // there.
   front = engine_column(plan, yard, motion)
   if motion.is_moving() { draw_smoke(edit frame, plan, yard, front, motion) }
+  for siding in 0..yard.cars.sidings.size { draw_siding(edit frame, plan, yard, siding) }
   draw_train(edit frame, plan, yard, front)
 }
 

@@ -1,10 +1,11 @@
 import ./levels
+import ./solver
 import ./yard { Car, Move }
 
-fn drawn(yard: Yard, columns: Size, rows: Size) -> Text {
+fn drawn(yard: Yard, columns: Size, rows: Size, motion: Motion = Motion.standing()) -> Text {
   var frame = Frame.new((columns, rows))
   plan = TrackPlan.fit(yard.layout, columns, rows) else panic("it doesn't fit")
-  draw(edit frame, plan, yard, Motion.standing())
+  draw(edit frame, plan, yard, motion)
   frame.text()
 }
 
@@ -37,6 +38,14 @@ test "a larger terminal gets larger cars" {
 // A visit to a siding, in which the engine may couple, and then uncouples a few times.
 data Visit { siding: u8, couples: Bool, drops: u8 }
 
+fn Visit.moves(self, yard: Yard) -> List<Move> {
+  var moves: List<Move> = [:throw_switches(@siding % yard.cars.sidings.size), :push_in]
+  if @couples { moves.push(:couple) }
+  moves.grow_by(@drops % 4, :uncouple)
+  moves.push(:pull_out)
+  moves
+}
+
 test "every car can be seen, wherever the train is" (
   level: u8,
   more_columns: u8,
@@ -46,16 +55,128 @@ test "every car can be seen, wherever the train is" (
   var yard = levels.all[level % levels.all.size].start
   cars = yard.cars.sidings.flat_map(siding => siding.map(car => car))
   for visit in visits {
-    var moves: List<Move> = [:throw_switches(visit.siding % yard.cars.sidings.size), :push_in]
-    if visit.couples { moves.push(:couple) }
-    moves.grow_by(visit.drops % 4, :uncouple)
-    moves.push(:pull_out)
-    for move in moves {
+    for move in visit.moves(yard) {
       yard = yard.after(move)
       screen = drawn(yard, 80 + Int(more_columns), 13 + more_rows % 40)
       for car in Car.all {
         expect screen.count(car.letter) == cars.count(each => each == car)
       }
     }
+  }
+}
+
+// A picture is read back from its characters alone, as a player would read it.
+type Grid = List<List<Char>>
+
+data Sighting { car: Car, column: Int, row: Int, is_coupled: Bool }
+
+fn grid_of(screen: Str) -> Grid { screen.lines().map(line => line.char_list()) }
+
+fn cell(grid: Grid, column: Int, row: Int) -> Char { grid.get(row)?.get(column) else ' ' }
+
+// Returns the cars from left to right.
+fn sightings(grid: Grid, car_width: Size) -> List<Sighting> {
+  letters = Car.all.map(car => car.letter.char_list()[0])
+  var seen = List<Sighting>()
+  for row, line in grid {
+    for column, char in line {
+      car = Car.all[letters.find(char) else continue]
+      is_coupled = cell(grid, column - car_width / 2, row) == '━'
+      seen.push(Sighting { car, column, row, is_coupled })
+    }
+  }
+
+  seen.sorted_by(sighting => sighting.column)
+}
+
+// The tracks with nothing on them.
+fn bare_tracks(plan: TrackPlan, yard: Yard, columns: Size, rows: Size) -> Grid {
+  var frame = Frame.new((columns, rows))
+  draw_track(edit frame, plan, yard.route, set_rail)
+  grid_of(frame.text())
+}
+
+fn expect_true_picture(yard: Yard, motion: Motion, columns: Size, rows: Size) {
+  plan = TrackPlan.fit(yard.layout, columns, rows) else panic("it doesn't fit")
+  screen = drawn(yard, columns, rows, motion)
+  (grid, tracks) = (grid_of(screen), bare_tracks(plan, yard, columns, rows))
+  seen = sightings(grid, plan.scale.width)
+  (train, standing) = (seen.filter(car => car.is_coupled), seen.filter(car => not car.is_coupled))
+
+  // The train is in order behind its engine, on the track that's set.
+  expect train.map(sighting => sighting.car) == yard.cars.train
+  engine_row = grid.find_where(line => line.has('◢')) else panic("there's no engine")
+  front = grid[engine_row].find('◢') else panic("it was just found")
+  expect train.all(sighting => sighting.column > front + plan.scale.width)
+  wheels = train.map(sighting => (sighting.column, sighting.row + 1))
+    + [(front + plan.scale.width / 2, engine_row)]
+  expect wheels.all(((column, row)) => cell(tracks, column, row) != ' ')
+  rear = train.last()?.column else front + plan.scale.width / 2
+
+  // Each siding's cars are in order beside its number, and the train is short of those it faces.
+  expect standing.size == yard.cars.sidings.sum(cars => cars.size)
+  for siding, cars in yard.cars.sidings {
+    row = screen.lines().find_where(line => line.contains("[{siding + 1}]"))
+      else panic("it has no number")
+    stop = grid[row + 1].find_last_where(char => char == '▟') else panic("it has no buffer stop")
+    here = standing.filter(sighting => sighting.row == row)
+    expect here.map(sighting => sighting.car) == cars
+    expect here.all(sighting => sighting.column < stop)
+    if siding == yard.route {
+      expect cell(tracks, stop - 1, row + 1) != ' ' and rear < stop
+      expect here.all(sighting => sighting.column - rear >= plan.scale.width)
+    }
+  }
+
+  // At rest, it's plain whether the train is on the lead, which is marked off into car lengths.
+  if not motion.is_moving() {
+    signal = grid.filter_map(line => line.find('●'))[0]
+    expect (front == signal + 2) == not yard.is_pushed_in
+  }
+}
+
+// Checks each frame of a move, but only the first of a departure, which runs off the screen.
+fn expect_true_frames(yard: Yard, move: Move, columns: Size, rows: Size) {
+  var motion = Motion.after(move, yard)
+  expect_true_picture(yard, motion, columns, rows)
+  while motion.is_moving() and not yard.is_finished() {
+    motion.advance()
+    expect_true_picture(yard, motion, columns, rows)
+  }
+}
+
+test "every frame shows each car in its order and on its track" (
+  level: u8,
+  more_columns: u8,
+  more_rows: u8,
+  visits: [Visit; 3],
+) {
+  set_time_limit(120s)
+  var yard = levels.all[level % levels.all.size].start
+  for visit in visits {
+    for move in visit.moves(yard) {
+      if yard.refusal(move) is not none { continue }
+      yard = yard.after(move)
+      expect_true_frames(yard, move, 80 + Int(more_columns), 13 + more_rows % 40)
+    }
+  }
+}
+
+test "smoke doesn't hide the buffer stop on the next track" {
+  yard = levels.all[9].start.after_all([:throw_switches(2), :push_in, :pull_out])
+  var motion = Motion.after(:pull_out, yard)
+  while motion.is_moving() {
+    expect drawn(yard, 162, 13, motion).contains("o▟ 3 of 3")
+    motion.advance()
+  }
+}
+
+test "every frame of the solver's route is true, in every yard" {
+  set_time_limit(120s)
+  var yard = levels.all[each(0..levels.all.size)].start
+  solution = solver.solve(yard) else panic("it can be finished")
+  for move in solution.route(yard) {
+    yard = yard.after(move)
+    expect_true_frames(yard, move, 80, 15)
   }
 }
