@@ -13,6 +13,11 @@ pub table Run | ticks: Size {
 
 pub type Motion { pub readonly run: Run = :standing, pub readonly tick: Size = 0 }
 
+// A train is only shown running to or from the lead if it fits there.
+pub spec fn Motion.suits(self, yard: Yard) -> Bool {
+  if @run is :pushing | :pulling { yard.cars.train.size <= yard.layout.lead_room }
+}
+
 pub fn Motion.standing() -> Motion { Motion {} }
 
 // `yard` is the yard after the move.
@@ -33,6 +38,8 @@ pub fn Motion.advance(edit self) {
 
 // The column that the train has reached on its way between two others.
 pub fn Motion.between(self, from: Int, to: Int) -> Int {
+  claim min(from, to) <= result <= max(from, to)
+
   if not @is_moving() { return to }
 
   // A departing train gathers speed from rest, which leaves a moment to admire it.

@@ -43,6 +43,8 @@ pub type Play {
     replay.game.start == @level.start and replay.route.count_of(:couple) == @par
   }
 
+  claim @motion.suits(@game.yard)
+
   // A refusal is only on show while its reason is true.
   claim if @notice is :refused(reason) {
     is_true_of(reason, @game.yard.layout, @game.yard.position())

@@ -16,6 +16,7 @@ pub type Replay {
   claim are_allowed(@game.start.layout, @game.start.position(), @route)
   claim finishes(@game.start.layout, @game.start.position(), @route)
   claim @game.moves.is_prefix_of(@route)
+  claim @motion.suits(@game.yard)
   claim every method { @route == old @route and @game.start == old @game.start }
 
 pub fn Replay.new(take start: Yard, take route: List<Move>) -> Replay {

@@ -4,7 +4,7 @@ import ./motion { Motion }
 import ./paint
 import ./rolling_stock
 import ./track_plan { TrackPlan }
-import ./yard { Yard }
+import ./yard { Car, Yard }
 
 // The gap between a train that has pushed in and the cars that it hasn't coupled to.
 const standoff = 2
@@ -29,6 +29,21 @@ const set_rail = Rail {
 }
 
 pub fn draw(edit frame: Frame, plan: TrackPlan, yard: Yard, motion: Motion) {
+  proved require plan.layout == yard.layout and motion.suits(yard)
+
+  // The train never runs into or through standing cars, on its own track or any other.
+  claim before rolling_stock.draw_engine(_, column, row, scale) {
+    is_clear(plan, yard, column + scale.engine_width(), row)
+  }
+
+  claim before rolling_stock.draw_car(_, column, row, car, scale, is_coupled) {
+    if is_coupled {
+      is_clear(plan, yard, column + scale.width, row)
+    } else {
+      stands_at(plan, yard, car, column, row)
+    }
+  }
+
   for siding in 0..yard.cars.sidings.size {
     if siding != yard.route { draw_track(edit frame, plan, siding, idle_rail) }
   }
@@ -42,6 +57,24 @@ pub fn draw(edit frame: Frame, plan: TrackPlan, yard: Yard, motion: Motion) {
   if motion.is_moving() { draw_smoke(edit frame, plan, yard, front, motion) }
   for siding in 0..yard.cars.sidings.size { draw_siding(edit frame, plan, yard, siding) }
   draw_train(edit frame, plan, yard, front)
+}
+
+// Standing cars are drawn in order on their siding's row, with the last against the buffer stop.
+spec fn stands_at(plan: TrackPlan, yard: Yard, car: Car, column: Int, row: Int) -> Bool {
+  any siding, cars in yard.cars.sidings {
+    row == plan.exact_row(siding) and any at, standing in cars {
+      standing == car and column == plan.exact_stop(siding) - (cars.size - at) * plan.scale.width
+    }
+  }
+}
+
+// A vehicle that ends just before column `end`, with its wheels on this row, is short of the cars
+// on the track that's set, and is either short of those on each other track or in other rows.
+spec fn is_clear(plan: TrackPlan, yard: Yard, end: Int, row: Int) -> Bool {
+  every siding, cars in yard.cars.sidings {
+    end <= plan.exact_stop(siding) - cars.size * plan.scale.width
+      or (siding != yard.route and (row - plan.exact_row(siding)).abs() >= plan.scale.height)
+  }
 }
 
 // Draws the whole way from the edge of the screen to a siding's buffer stop.
@@ -100,6 +133,10 @@ fn draw_siding(edit frame: Frame, plan: TrackPlan, yard: Yard, siding: Size) {
 }
 
 fn engine_column(plan: TrackPlan, yard: Yard, motion: Motion) -> Int {
+  proved require plan.layout == yard.layout and motion.suits(yard)
+  claim result + plan.scale.train_width(yard.cars.train.size)
+    <= plan.exact_stop(yard.route) - yard.standing().size * plan.scale.width
+
   in_siding = pushed_in_column(plan, yard)
   match motion.run {
     :standing => if yard.is_pushed_in { in_siding } else { plan.lead_start }

@@ -88,6 +88,8 @@ fn message(play: Play) -> (Text, Style) {
 
 // Fills the rows between the title bar and the footer.
 pub fn draw_order_and_yard(edit frame: Frame, yard: Yard, motion: Motion) {
+  proved require motion.suits(yard)
+
   is_roomy = frame.columns >= 110 and frame.rows >= 34
   scale = if is_roomy { Scale { width: 10, height: 4 } } else { rolling_stock.smallest }
   order = yard.layout.order
