@@ -51,15 +51,6 @@ spec fn TrackPlan.exact_rail_row(self, siding: Int, column: Int) -> Int {
 proof fn climbs_early(plan: TrackPlan, along: Int, ramps: Int) {
   require plan.pitch >= 1, ramps >= 1, along + plan.scale.width / 2 >= plan.ramp * ramps
   claim along >= 0 and plan.climb(along) >= ramps * plan.pitch
-
-  slope = plan.ramp - plan.scale.width / 2
-  prove plan.ramp * ramps >= plan.ramp
-  prove along / plan.ramp >= ramps - 1
-  prove along % plan.ramp * (plan.pitch - 1) / slope >= 0
-  if along / plan.ramp < ramps {
-    prove along % plan.ramp >= slope
-    prove along % plan.ramp * (plan.pitch - 1) / slope >= plan.pitch - 1
-  }
 }
 
 proof fn keeps_apart(plan: TrackPlan, siding: Int, other: Int, column: Int) {

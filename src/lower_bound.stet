@@ -157,8 +157,9 @@ proof fn after_move(
     // On the lead, the trip that changes nothing finds this very arrangement in the table.
     prove can_keep(layout, now.train, now.sidings, now.route, now.train.size)
   } else {
-    // Any other move leaves the same cars on the same track, so the same trips are possible.
     next = moved(layout, now, move)
+
+    // Any other move leaves the same cars on the same track, so the same trips are possible.
     prove next.train + next.sidings[next.route] == now.train + now.sidings[now.route]
   }
 }

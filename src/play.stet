@@ -153,13 +153,11 @@ pub proof fn nothing_shown_beats_par(play: Play) {
   claim if play.notice is :hint(_, best_total) { best_total >= play.par }
 
   (layout, start) = (play.level.start.layout, play.level.start.position())
-  prove played(layout, start, Moves { list: made }.list) == play.game.yard.position()
   prove every rest: Moves {
     if finishes(layout, play.game.yard.position(), rest.list) {
       made.count_of(:couple) + rest.list.count_of(:couple) >= play.par
     }
   } by {
     played_in_turn(layout, start, made, rest.list)
-    prove finishes(layout, start, Moves { list: made + rest.list }.list)
   }
 }

@@ -148,7 +148,6 @@ pub fn Solution.route(self, from: Yard) -> List<Move> {
   spec fewest = @distance_by(from, next).couplings
   while next is some(hint) {
     invariant reaches(@start, now) and now.position() == played(from.layout, from.position(), moves)
-    invariant are_allowed(from.layout, from.position(), moves)
     invariant @is_hint(now, next) and next == @hint(now)
     invariant moves.count_of(:couple) + @distance_by(now, next).couplings <= fewest
     decreases (
