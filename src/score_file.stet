@@ -28,17 +28,23 @@ pub fn save(scores: Scores) {
   io.update("{folder()}/scores.json", wait: 2s, contents => {
     // What's written reads back as the best of the file's scores and the player's.
     claim if succeeds {
-      decoded(contents) returns saved and any merged: Scores {
-        json.spells(result, merged) and is_best_of(merged, saved, scores)
+      any merged: Scores {
+        json.spells(result, merged)
+          and if contents is some(bytes) {
+            json.decode_saved<Scores>(bytes) returns saved and is_best_of(merged, saved, scores)
+          } else {
+            is_best_of(merged, scores, scores)
+          }
       }
     }
 
-    var merged = decoded(contents)
+    var merged = if contents is some(saved) {
+      json.decode_saved<Scores>(saved)
+    } else {
+      Scores.new()
+    }
+
     merged.merge(scores)
     json.encode(merged).into_bytes()
   })
-}
-
-fn decoded(contents: [u8]?) -> Scores {
-  json.decode_saved<Scores>(contents else return Scores.new())
 }
