@@ -14,9 +14,9 @@
 1. Par is the fewest couplings that can finish the yard. I can always match it, and never beat it.
 2. If I follow the hints, I finish with the fewest couplings that are still possible from where my
    cars stand.
-3. Cars never pass through each other, vanish or appear.
+3. Cars never pass through each other, vanish or appear, in the yard or on the screen.
 4. No siding is left with more cars than it holds, and the lead never takes more than it holds.
-5. A move that's refused changes nothing, costs nothing, and tells me why.
+5. A move that's refused changes nothing, costs nothing, and gives me a reason that's true.
 6. Undo is free: it puts back the cars and the count exactly as they were.
 7. My best score for a yard is kept, and is only ever replaced by a better one.
 

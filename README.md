@@ -44,33 +44,57 @@ Best scores are kept in `freight-yard/scores.json`, under `$XDG_STATE_HOME` or `
 
 ## How sure it is
 
-**Proved,** for any yard:
-- No sequence of the player's moves finishes a yard in fewer couplings than the solver says, from
-  the start or from any other position that it gives a count for.
+**Proved,** for any yard that the solver has settled, and any position that the player can get into:
+
+*Moves*
 - No move makes cars pass through each other, vanish or appear.
 - No siding is left with more cars than it holds, and a train on the lead always fits it.
 - A move is refused exactly when the rules in src/rulebook.stet forbid it, and then neither the cars
-  nor the count change.
+  nor the count change. The reason is about that move, and is true for as long as it's on show.
 - Undo takes back the last move, and leaves the cars and the count as they were before it.
-- Recording a score keeps the lower of it and the yard's best, and changes no other yard's.
 
-**Checked every time** that a hint or a replay is asked for: the hints, played out under the
-player's rules, finish the yard in just the number of couplings that the solver says. With the first
-proof, that makes them a best finish.
+*Par and hints*
+- The par of the open yard can be matched by the player's own moves, and can't be beaten.
+- There's a hint until the yard is finished. Following the hints makes no refused move, never goes
+  round in a circle, and finishes with the fewest couplings that are still possible.
+- A hint is only on show in the position that it's for. Its total is the couplings made so far plus
+  the fewest that can finish from there.
+- The replay follows a route that finishes the open yard at par, and leaves the player's game alone.
+- All of that holds through undo, restart and replay. The yard that opens is the one that's
+  selected, and the one that was set aside comes back as it was left.
 
-**Only tested:** that the solver settles each of the twelve yards, at the par in the list, and has
-hints for the positions that a player gets into; that the keys and screens use these rules and
-numbers correctly; the reason that's given for a refusal; the drawing; and saving the scores,
-including through a power cut, a full disk and two games at once.
+*Scores*
+- After any key, a finished yard's best is the lower of that game's count and its earlier best, and
+  a save is due if that changed it. No other score changes.
+- What a save hands to the disk reads back as the better of the file's score and the player's, for
+  every yard. If the file can't be read, there's nothing to hand over. No other code writes a file.
+
+*The picture,* at any size and in any frame of a move
+- Each standing car that's drawn is in its place on its own siding's row.
+- The engine and its cars are never drawn into or beyond the cars that they face, nor over those on
+  another track. This is about where each vehicle is put, and takes its picture to fit its space.
+
+**Only tested:**
+- That the solver settles each of the twelve yards. The list shows a stored par, and a test compares
+  all twelve with the solver's.
+- That each key makes the right move, and that the screens print the proved numbers and put reasons
+  and hints into the right words. Generated sessions are compared with a logbook of the moves.
+- That the picture shows every car, with the train in order on the track that's set. Each frame of
+  a move is read back from its characters, apart from the later frames of a departure.
+- That every yard fits the terminal, with the right order above it.
+- That scores are loaded, and that a save that's due is made and lasts, including through a crash,
+  a power cut, a failing disk and two games at once.
 
 ## The code
 
 | In src/ | What it has |
 |-|-|
 | yard, rulebook, game | The moves, the same rules as the claims state them, and undo |
-| solver, lower_bound | Par, hints and routes, and the proof that par can't be beaten |
+| solver | Par, hints and routes |
+| lower_bound, upper_bound, hint_proof | The proofs that par can't be beaten, that it can be matched, and that the hints get there |
 | levels | The twelve yards |
 | app, play, replay, motion, scores | The state of the program |
 | view, \*_screen, words | The keys, the screens and the messages |
 | scene, track_plan, rolling_stock, scenery, paint | The pictures |
+| clearance | The proof that a train keeps clear of the other sidings |
 | main, score_file | The terminal and the disk |
