@@ -1,7 +1,7 @@
 // These tests run whole copies of the game, on a simulated machine.
 import extra/tui
 import server/scenarios {
-  HostProcess, becomes_true, power_loss, read_file, set_disk_fault, start_command,
+  HostProcess, becomes_true, power_loss, read_file, set_disk_fault, start_command, write_file,
 }
 import ./main as program
 
@@ -133,5 +133,23 @@ test "whatever fails during a save, the file has the old scores or the new ones"
     } else {
       expect saved_best("Primrose Halt") is some(2 | 3)
     }
+  })
+}
+
+test "scores that were put back during a game are shown once it has saved" with scenarios {
+  on_machine([(saved_at, `{"best_by`)], () => {
+    game = start_game()
+    press(game, "", "Can't read your scores")
+    write_file(saved_at, `{"best_by_yard":{"Primrose Halt":2,"Creamery Spur":3}}`)
+    press(game, in_three, "Couplings 3   Par 2   Best 2")
+    press(game, "y", "2 of 12 at par")
+  })
+}
+
+test "a worse finish isn't shown as the best, after another copy has made par" with scenarios {
+  on_machine(() => {
+    (first, second) = (start_game(), start_game())
+    press(first, in_two, "Best 2")
+    press(second, in_three, "Couplings 3   Par 2   Best 2")
   })
 }
