@@ -3,6 +3,7 @@ import extra/tui
 import server/scenarios {
   HostProcess, becomes_true, power_loss, read_file, set_disk_fault, start_command, write_file,
 }
+import ./levels
 import ./main as program
 
 const saved_at = "state/freight-yard/scores.json"
@@ -151,5 +152,54 @@ test "a worse finish isn't shown as the best, after another copy has made par" w
     (first, second) = (start_game(), start_game())
     press(first, in_two, "Best 2")
     press(second, in_three, "Couplings 3   Par 2   Best 2")
+  })
+}
+
+type OverPar = Size where it <= 3
+
+// How far over par the best in each of the first four yards is, for those that have one.
+type Results = [OverPar?; 4]
+
+fn scores_of(results: Results) -> Scores {
+  var scores = Scores.new()
+  for at, over_par in results {
+    level = levels.all[at]
+    if over_par is some(extra) { _ = scores.record(level.name, level.par + extra) }
+  }
+
+  scores
+}
+
+fn listed_best(list: Str, yard_name: Str) -> Int? {
+  row = list.lines().first_where(line => line.contains(yard_name)) else panic("it's unlisted")
+  row.replace("★", "").words().list().reversed()[0].to_int()
+}
+
+// With no `at_start`, the file is damaged when the game starts.
+test "after a save, the list and the file both have the best of every score" (
+  at_start: Results?,
+  meanwhile: Results,
+  makes_par: Bool,
+) with scenarios {
+  set_time_limit(120s)
+
+  // The first yard starts unfinished, so it's selected, and finishing it leads to a save.
+  var loaded: Results = at_start else [none; 4]
+  loaded[0] = none
+  played: Results = [if makes_par { 0 } else { 1 }, none, none, none]
+  contents = if at_start is none { "damaged" } else { json.encode(scores_of(loaded)) }
+  on_machine([(saved_at, contents.bytes)], () => {
+    game = start_game()
+    write_file(saved_at, json.encode(scores_of(meanwhile)))
+    press(game, (if makes_par { in_two } else { in_three }) + "y", "of 12 at par")
+    expect becomes_true(5s, () => listed_best(screen(game), "Primrose Halt") is not none)
+
+    list = screen(game)
+    expect not list.contains("Can't")
+    for at, level in levels.all[..4] {
+      over_par = [loaded[at], meanwhile[at], played[at]].filter_map(result => result).min()
+      best = over_par.map(extra => level.par + extra)
+      expect saved_best(level.name) == best and listed_best(list, level.name) == best
+    }
   })
 }
