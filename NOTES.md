@@ -31,4 +31,6 @@
 - The last yard that was left unfinished is kept until the program quits. It isn't saved.
 - A score is saved as soon as its yard is finished. If that fails, the game says so and goes on. It
   tries again on quitting, and exits with 1 if that fails too.
+- Scores that another copy of the game has saved, or that were put back in the file, show after
+  this game's next save, or its next start.
 - A score file that can't be read is reported, and is never overwritten.

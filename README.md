@@ -65,7 +65,8 @@ Best scores are kept in `freight-yard/scores.json`, under `$XDG_STATE_HOME` or `
 
 *Scores*
 - After any key, a finished yard's best is the lower of that game's count and its earlier best, and
-  a save is due if that changed it. No other score changes.
+  a save is due if that changed it. No other score changes, except that a save can bring in
+  better ones.
 - What a save hands to the disk reads back as the better of the file's score and the player's, for
   every yard. If the file can't be read, there's nothing to hand over. No other code writes a file.
 
@@ -83,7 +84,7 @@ Best scores are kept in `freight-yard/scores.json`, under `$XDG_STATE_HOME` or `
   a move is read back from its characters, apart from the later frames of a departure.
 - That every yard fits the terminal, with the right order above it.
 - That scores are loaded, and that a save that's due is made and lasts, including through a crash,
-  a power cut, a failing disk and two games at once.
+  a power cut, a failing disk and two games at once. After a save, the list agrees with the file.
 
 ## The code
 

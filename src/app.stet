@@ -1,7 +1,7 @@
 // The state of the whole program. This module knows nothing about the screen.
 import ./levels
 import ./play { Play }
-import ./scores { Scores }
+import ./scores { Scores, is_best_of }
 
 // `due` lasts only until main has tried to save.
 pub type Saving = done | due | failed
@@ -15,8 +15,8 @@ pub type App {
   set_aside: Play? = none,       // The yard that the player last left unfinished.
   pub shows_help: Bool = false,
 }
-  // Only a finish changes a score.
-  claim every method except [record_if_finished] { identical(@scores, old @scores) }
+  // Only a finish changes a score, or a better one from the file.
+  claim every method except [record_if_finished, merge_scores] { identical(@scores, old @scores) }
 
 // Selects the first yard that hasn't been finished.
 pub fn App.new(take scores: Scores) -> App {
@@ -80,6 +80,14 @@ pub fn App.record_if_finished(edit self) {
   if @play is some(current) and current.is_finished() {
     if @scores.record(current.level.name, current.game.couplings()) { @saving = :due }
   }
+}
+
+// Takes in the file's scores, which another copy of the game may have improved.
+pub fn App.merge_scores(edit self, saved: Scores) {
+  claim is_best_of(@scores, old @scores, saved)
+  claim identical(self, App { ..old self, scores: @scores })
+
+  @scores.merge(saved)
 }
 
 // If the open yard is finished, its best is now the lower of that game's count and the best from

@@ -9,7 +9,7 @@ import terminal
 import extra/term_ui as ui
 import ./app { App }
 import ./score_file
-import ./scores { Scores }
+import ./scores { Scores, is_best_of }
 import ./view
 
 // Nothing else can write the scores' file, or remove it.
@@ -33,14 +33,21 @@ fn app_with_saved_scores() -> App {
 }
 
 fn save_scores(edit app: App) {
-  claim identical(app.scores, old app.scores)
-  claim app.saving is :failed
-    or any score_file.save(saved) returned _ { identical(saved, app.scores) }
-
-  (app.saving, app.score_trouble) = (:done, "")
-  score_file.save(app.scores) catch e {
-    (app.saving, app.score_trouble) = (:failed, "Can't save your scores: {e}")
+  claim if app.saving is :failed {
+    identical(app.scores, old app.scores)
+  } else {
+    any score_file.save(handed) returned saved {
+      identical(handed, old app.scores) and is_best_of(app.scores, old app.scores, saved)
+    }
   }
+
+  saved = score_file.save(app.scores) catch e {
+    (app.saving, app.score_trouble) = (:failed, "Can't save your scores: {e}")
+    return
+  }
+
+  app.merge_scores(saved)
+  (app.saving, app.score_trouble) = (:done, "")
 }
 
 // Takes over the terminal, runs the view until it ends, and then puts the terminal back.

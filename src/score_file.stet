@@ -18,33 +18,29 @@ pub fn load() -> Scores {
   json.decode_saved<Scores>(contents)
 }
 
-// Merges the scores with the file's, since another copy of the game may have saved some meanwhile.
-// A file that can't be read is left as it is.
-pub fn save(scores: Scores) {
+// Merges the scores with the file's, since another copy of the game may have saved some meanwhile,
+// and returns what the file then has. A file that can't be read is left as it is.
+pub fn save(scores: Scores) -> Scores {
   claim never uses files except [io.make_private_folders, io.update]
   claim if succeeds { io.update returned _ }
 
   io.make_private_folders(folder())
+  var merged = Scores.new()
   io.update("{folder()}/scores.json", wait: 2s, contents => {
     // What's written reads back as the best of the file's scores and the player's.
     claim if succeeds {
-      any merged: Scores {
-        json.spells(result, merged)
-          and if contents is some(bytes) {
-            json.decode_saved<Scores>(bytes) returns saved and is_best_of(merged, saved, scores)
-          } else {
-            is_best_of(merged, scores, scores)
-          }
-      }
+      json.spells(result, merged)
+        and if contents is some(bytes) {
+          json.decode_saved<Scores>(bytes) returns saved and is_best_of(merged, saved, scores)
+        } else {
+          is_best_of(merged, scores, scores)
+        }
     }
 
-    var merged = if contents is some(saved) {
-      json.decode_saved<Scores>(saved)
-    } else {
-      Scores.new()
-    }
-
+    merged = if contents is some(saved) { json.decode_saved<Scores>(saved) } else { Scores.new() }
     merged.merge(scores)
     json.encode(merged).into_bytes()
   })
+
+  merged
 }
