@@ -15,11 +15,11 @@ const in_three = "\r\x1b[Ccu\x1b[D2\x1b[Ccu\x1b[D1\x1b[Cc"
 const second_yard_in_three =
   "\x1b[B\r2\x1b[Cc\x1b[D1\x1b[Cu\x1b[D2\x1b[Cu\x1b[D1\x1b[Cc\x1b[D2\x1b[Cc"
 
-fn on_machine(files: [(Str, [u8])] = [], scene: fn()) {
+fn on_machine(files: [(Str, [u8])] = [], state_folder: Str = "state", scene: fn()) {
   scenarios.run(
     program.main,
     autostart: false,
-    settings: ["XDG_STATE_HOME=state"],
+    settings: ["XDG_STATE_HOME={state_folder}"],
     files: files,
     scene,
   )
@@ -46,6 +46,11 @@ fn start_game() -> HostProcess {
 fn quit(game: HostProcess) -> Int? {
   game.type_text("q")
   game.wait_for_exit(5s)
+}
+
+// What's left in the shell once the game has given the terminal back.
+fn parting_words(game: HostProcess) -> Text {
+  game.terminal_output().cut_text("\x1b[?1049l").1 else panic("the game is still showing")
 }
 
 fn saved_best(yard_name: Str) -> Size? {
@@ -152,6 +157,21 @@ test "a worse finish isn't shown as the best, after another copy has made par" w
     (first, second) = (start_game(), start_game())
     press(first, in_two, "Best 2")
     press(second, in_three, "Couplings 3   Par 2   Best 2")
+  })
+}
+
+test "the warning says that the disk is full, with the scores in their usual place" with scenarios {
+  on_machine(state_folder: "home/annabel/.local/state", () => {
+    game = start_game()
+    set_disk_fault(:full)
+    press(game, in_two, "the disk is full")
+  })
+}
+
+test "the player is told which file is damaged" with scenarios {
+  on_machine([(saved_at, "")], () => {
+    game = start_game()
+    expect quit(game) == 0 and parting_words(game).contains(saved_at)
   })
 }
 
