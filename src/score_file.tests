@@ -223,3 +223,44 @@ test "after a save, the list and the file both have the best of every score" (
     }
   })
 }
+
+table Fault    | reason: Str {
+  full_disk    | "the disk is full"
+  failing_disk | "the system reported an error"
+  is_folder    | "it's a folder"
+  cut_short    | "must be JSON, but ends too soon"
+  from_later   | "isn't known to this version"
+}
+
+type NameSize = Size where 1 <= it <= 60
+
+test "whatever goes wrong and wherever the scores are, the player is told why and where" (
+  name_size: NameSize,
+  has_wide_name: Bool,
+) with scenarios {
+  set_time_limit(120s)
+  fault = each(Fault.all)
+  state_folder = "home/{(if has_wide_name { "林" } else { "a" }).repeat(name_size)}/.local/state"
+  folder = "{state_folder}/freight-yard"
+  (file, below_file) = ("{folder}/scores.json", "{folder}/scores.json/notes")
+  files: List<(Str, [u8])> = match fault {
+    :full_disk | :failing_disk => []
+    :is_folder => [(below_file, "")]
+    :cut_short => [(file, `{"best_by`)]
+    :from_later => [(file, `{"best_by_yard":{},"medals":3}`)]
+  }
+
+  on_machine(files, state_folder, () => {
+    game = start_game()
+    match fault {
+      :full_disk => set_disk_fault(:full)
+      :failing_disk => set_disk_fault(:error, checks_next_run: false)
+      else => press(game, "", fault.reason)
+    }
+
+    press(game, in_two, "Can't save your scores")
+    expect screen(game).contains(fault.reason)
+    expect quit(game) == 1 and parting_words(game).contains(fault.reason)
+    expect parting_words(game).contains(if files.is_empty() { folder } else { file })
+  })
+}
