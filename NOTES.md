@@ -34,3 +34,5 @@
 - Scores that another copy of the game has saved, or that were put back in the file, show after
   this game's next save, or its next start.
 - A score file that can't be read is reported, and is never overwritten.
+- A warning about the scores gives the reason and then the place. If it still stands on quitting,
+  it's printed in full. A file that couldn't be read doesn't by itself change the exit code.

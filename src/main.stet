@@ -73,9 +73,13 @@ pub fn main() -> u8 {
   }
 
   if app.saving is not :done { save_scores(edit app) }
-  if app.saving is :failed {
-    return io.report(1, "freight-yard: {system.unquoted_line(app.score_trouble)}")
+
+  // The screen may have had room for only the start of this.
+  if not app.score_trouble.is_empty() {
+    Log.line("freight-yard: {system.unquoted_line(app.score_trouble)}")
   }
+
+  if app.saving is :failed { return 1 }
 
   match ending {
     :quit => 0

@@ -4,18 +4,38 @@ import json
 import settings
 import ./scores { Scores, is_best_of }
 
+// Why the scores can't be read or saved, and where.
+pub data Trouble { reason: Text, path: Text }
+
+// The reason comes first, since the screen cuts off what doesn't fit, and a path can be any length.
+pub Trouble is Shown {
+  fn text(self) -> Text { "{@reason} ({@path})" }
+}
+
 fn folder() -> Path {
   settings.path("XDG_STATE_HOME/freight-yard")
     else settings.path("HOME/.local/state/freight-yard")
     else fail settings.invalid("HOME", "it isn't set")
 }
 
-pub fn load() -> Scores {
-  contents = io.read("{folder()}/scores.json") catch io.Error { reason: :missing, .. } {
-    return Scores.new()
-  }
+fn file() -> Path { "{folder()}/scores.json" }
 
-  json.decode_saved<Scores>(contents)
+// Turns a failure of the disk, or of the file's contents, into Trouble.
+fn explaining<R>(work: fn() -> R fails io.Error | json.Error | settings.Invalid) -> R {
+  work() catch e {
+    match e {
+      io.Error(error) => fail Trouble { reason: "{error.reason}", path: error.path }
+      json.Error(error) => fail Trouble { reason: "{error}", path: file().display() }
+      settings.Invalid(error) => fail error
+    }
+  }
+}
+
+pub fn load() -> Scores {
+  explaining(() => {
+    contents = io.read(file()) catch io.Error { reason: :missing, .. } { return Scores.new() }
+    json.decode_saved<Scores>(contents)
+  })
 }
 
 // Merges the scores with the file's, since another copy of the game may have saved some meanwhile,
@@ -24,9 +44,9 @@ pub fn save(scores: Scores) -> Scores {
   claim never uses files except [io.make_private_folders, io.update]
   claim if succeeds { io.update returned _ }
 
-  io.make_private_folders(folder())
+  explaining(() => io.make_private_folders(folder()))
   var merged = Scores.new()
-  io.update("{folder()}/scores.json", wait: 2s, contents => {
+  explaining(() => io.update(file(), wait: 2s, contents => {
     // What's written reads back as the best of the file's scores and the player's.
     claim if succeeds {
       json.spells(result, merged)
@@ -40,7 +60,7 @@ pub fn save(scores: Scores) -> Scores {
     merged = if contents is some(saved) { json.decode_saved<Scores>(saved) } else { Scores.new() }
     merged.merge(scores)
     json.encode(merged).into_bytes()
-  })
+  }))
 
   merged
 }
