@@ -18,6 +18,11 @@ pub type App {
   // Only a finish changes a score, or a better one from the file.
   claim every method except [record_if_finished, merge_scores] { identical(@scores, old @scores) }
 
+  // Only opening or leaving a yard touches the one that's set aside.
+  claim every method except [open_selected, show_list, open_next] {
+    identical(@set_aside, old @set_aside)
+  }
+
 // Selects the first yard that hasn't been finished.
 pub fn App.new(take scores: Scores) -> App {
   claim identical(result.scores, old scores) and result.play is none
@@ -65,6 +70,15 @@ pub fn App.show_list(edit self) {
 pub fn App.open_next(edit self) {
   claim if @play is some(opened) {
     opened.level == levels.all[@selected] and @selected == old @selected + 1
+  }
+
+  // Going on from a finish keeps the yard that was set aside, or comes back to it.
+  claim if old @play is some(left) and left.is_finished() and old @set_aside is some(earlier) {
+    if @play is some(opened) and opened.level == earlier.level {
+      identical(opened, earlier)
+    } else {
+      identical(@set_aside, old @set_aside)
+    }
   }
 
   @show_list()

@@ -64,11 +64,7 @@ pub fn Play.new(take level: Level) -> Play {
 pub fn Play.is_finished(self) -> Bool { @game.yard.is_finished() }
 
 pub fn Play.make(edit self, move: Move) {
-  claim if (old @game).yard.refusal(move) is some(reason) {
-    @notice == :refused(reason) and @game == old @game
-  } else {
-    @notice == :moved(move) and @game.moves == (old @game).moves + [move]
-  }
+  claim @has_tried(move, old @game)
 
   @game.play(move) catch reason {
     @notice = :refused(reason)
@@ -79,8 +75,23 @@ pub fn Play.make(edit self, move: Move) {
   @motion = Motion.after(move, @game.yard)
 }
 
+// The move has been made, or else it was refused with its reason and the game is as it was.
+spec fn Play.has_tried(self, move: Move, before: Game) -> Bool {
+  if before.yard.refusal(move) is some(reason) {
+    @notice == :refused(reason) and @game == before
+  } else {
+    @notice == :moved(move) and @game.moves == before.moves + [move]
+  }
+}
+
 // Sets the switches for the siding above (-1) or below (1).
 pub fn Play.throw_switches_by(edit self, step: Int) {
+  claim if Size.of((old @game).yard.route + step) is some(siding) {
+    @has_tried(:throw_switches(siding), old @game)
+  } else {
+    @notice == :refused(:no_such_siding) and @game == old @game
+  }
+
   if Size.of(@game.yard.route + step) is some(siding) {
     @make(:throw_switches(siding))
   } else {

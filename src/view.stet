@@ -55,6 +55,11 @@ fn handle_key(edit app: App, key: Key) {
 }
 
 fn pass_to_screen(edit app: App, key: Key) {
+  // No key reaches the player's game while the replay is showing.
+  claim if old app.play is some(before) and before.replay is not none {
+    app.play is some(after) and after.game == before.game
+  }
+
   if key == :char('q') { return ui.quit() }
   if app.shows_help or key == :char('?') {
     app.shows_help = not app.shows_help
