@@ -81,7 +81,7 @@ Best scores are kept in `freight-yard/scores.json`, under `$XDG_STATE_HOME` or `
 - That each key makes the right move, and that the screens print the proved numbers and put reasons
   and hints into the right words. Generated sessions are compared with a logbook of the moves.
 - That the picture shows every car, with the train in order on the track that's set. Each frame of
-  a move is read back from its characters, apart from the later frames of a departure.
+  a move is read back from its characters. As a train departs, just its order and the spares are.
 - That every yard fits the terminal, with the right order above it.
 - That scores are loaded, and that a save that's due is made and lasts, including through a crash,
   a power cut, a failing disk and two games at once. After a save, the list agrees with the file.

@@ -180,3 +180,26 @@ test "every frame of the solver's route is true, in every yard" {
     expect_true_frames(yard, move, 80, 15)
   }
 }
+
+test "a departing train leaves from the front, in order, and the spares stay where they are" {
+  set_time_limit(120s)
+  start = levels.all[each(0..levels.all.size)].start
+  solution = solver.solve(start) else panic("it can be finished")
+  yard = start.after_all(solution.route(start))
+  for (columns, rows) in [(80, 14), (170, 38)] {
+    width = TrackPlan.fit(yard.layout, columns, rows)?.scale.width else panic("it doesn't fit")
+    var motion = Motion.after(:couple, yard), in_view = yard.cars.train.size
+    at_rest = sightings(grid_of(drawn(yard, columns, rows, motion)), width)
+    spares = at_rest.filter(sighting => not sighting.is_coupled)
+    while motion.is_moving() {
+      motion.advance()
+      seen = sightings(grid_of(drawn(yard, columns, rows, motion)), width)
+      train = seen.filter(sighting => not spares.has(sighting)).map(sighting => sighting.car)
+      expect spares.all(spare => seen.has(spare))
+      expect train.size <= in_view and train == yard.cars.train.last_items(train.size)
+      in_view = train.size
+    }
+
+    expect in_view == 0
+  }
+}
