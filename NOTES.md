@@ -8,7 +8,18 @@
   could ever be fetched from one. It stops against the standing cars, with the engine and what
   doesn't fit still out on the switches. What's limited is the cars that are left in a siding, and
   the cars that are pulled back onto the lead.
-- **Does a hint spoil a score?** Here it doesn't.
+- **May the departing train be longer than the lead?** Here it may, since it leaves straight from
+  its siding, and the picture shows it running out over the lead. All but the first yard
+  need that.
+- **Does a hint spoil a score?** Here it doesn't, so following the hints earns the star for par.
+- **How many half-played yards should be kept?** Here it's one, until the program quits. Leaving
+  another after any move, even setting the switches as they already are, drops it without warning.
+  The other way is to keep one for each yard.
+- **Should undo take back a restart?** Here it doesn't, so a stray `r` loses the attempt.
+- **Should keys work while the terminal is too small?** Here they do, unseen, so they can move cars,
+  restart or finish a yard. The other way is to take only `q`.
+- **May scores.json be a link to a file elsewhere?** Here the program's limits refuse that, so
+  scores are neither read nor saved, and the game says so. Linking the whole folder works.
 
 ## Rules that must always hold
 1. Par is the fewest couplings that can finish the yard. I can always match it, and never beat it.
@@ -22,13 +33,11 @@
 
 ## Other rules
 - A yard is finished the moment that the engine has the ordered cars and no others, even in a
-  siding. The departing train may be longer than the lead. Spares can be left anywhere.
+  siding. Spares can be left anywhere.
 - Cars of one kind are interchangeable, and so are all the spares.
 - Cars can't be left on the lead, and the switches can only be thrown while the train is on it.
 - After a finish, moves are refused, but undo still works, and the score stands.
-- A restart can't be undone.
 - Every yard is open from the start, and the list begins at the first that hasn't been finished.
-- The last yard that was left unfinished is kept until the program quits. It isn't saved.
 - A score is saved as soon as its yard is finished. If that fails, the game says so and goes on. It
   tries again on quitting, and exits with 1 if that fails too.
 - Scores that another copy of the game has saved, or that were put back in the file, show after

@@ -48,7 +48,8 @@ Best scores are kept in `freight-yard/scores.json`, under `$XDG_STATE_HOME` or `
 
 *Moves*
 - No move makes cars pass through each other, vanish or appear.
-- No siding is left with more cars than it holds, and a train on the lead always fits it.
+- No siding is left with more cars than it holds, and no train pulls out onto a lead that's too
+  short. The finished train leaves straight from its siding, so it may be longer.
 - A move is refused exactly when the rules in src/rulebook.stet forbid it, and then neither the cars
   nor the count change. The reason is about that move, and is true for as long as it's on show.
 - Undo takes back the last move, and leaves the cars and the count as they were before it.
@@ -65,8 +66,8 @@ Best scores are kept in `freight-yard/scores.json`, under `$XDG_STATE_HOME` or `
 
 *Scores*
 - After any key, a finished yard's best is the lower of that game's count and its earlier best, and
-  a save is due if that changed it. No other score changes, except that a save can bring in
-  better ones.
+  a save is due if that changed it. No other score changes, except that a save can bring
+  in better ones.
 - What a save hands to the disk reads back as the better of the file's score and the player's, for
   every yard. If the file can't be read, there's nothing to hand over. No other code writes a file.
 
@@ -85,6 +86,7 @@ Best scores are kept in `freight-yard/scores.json`, under `$XDG_STATE_HOME` or `
 - That every yard fits the terminal, with the right order above it.
 - That scores are loaded, and that a save that's due is made and lasts, including through a crash,
   a power cut, a failing disk and two games at once. After a save, the list agrees with the file.
+- That a warning about the scores says what's wrong, and where.
 
 ## The code
 
