@@ -1,25 +1,12 @@
 # Notes
 
 ## Open questions
-- **What counts as one coupling?** The spec doesn't say. Here it's one press of the couple key,
-  which hooks on every car that's standing in that siding. Uncoupling is free, and cars that are
-  left in a siding join those already there at no cost.
-- **May a train push into a siding that's full?** Here it may, as on a real railway, or nothing
-  could ever be fetched from one. It stops against the standing cars, with the engine and what
-  doesn't fit still out on the switches. What's limited is the cars that are left in a siding, and
-  the cars that are pulled back onto the lead.
-- **May the departing train be longer than the lead?** Here it may, since it leaves straight from
-  its siding, and the picture shows it running out over the lead. All but the first yard
-  need that.
-- **Does a hint spoil a score?** Here it doesn't, so following the hints earns the star for par.
 - **How many half-played yards should be kept?** Here it's one, until the program quits. Leaving
   another after any move, even setting the switches as they already are, drops it without warning.
   The other way is to keep one for each yard.
 - **Should undo take back a restart?** Here it doesn't, so a stray `r` loses the attempt.
 - **Should keys work while the terminal is too small?** Here they do, unseen, so they can move cars,
   restart or finish a yard. The other way is to take only `q`.
-- **May scores.json be a link to a file elsewhere?** Here the program's limits refuse that, so
-  scores are neither read nor saved, and the game says so. Linking the whole folder works.
 
 ## Rules that must always hold
 1. Par is the fewest couplings that can finish the yard. I can always match it, and never beat it.
@@ -32,6 +19,12 @@
 7. My best score for a yard is kept, and is only ever replaced by a better one.
 
 ## Other rules
+- One press of the couple key hooks on every car that's standing in that siding, and counts one.
+  Uncoupling is free, and cars that are left in a siding join those already there at no cost.
+- A train may push into a siding that's full. It stops against the standing cars, with the engine
+  and what doesn't fit still out on the switches.
+- The departing train may be longer than the lead, since it leaves straight from its siding.
+- Hints don't spoil a score, so following them earns the star for par.
 - A yard is finished the moment that the engine has the ordered cars and no others, even in a
   siding. Spares can be left anywhere.
 - Cars of one kind are interchangeable, and so are all the spares.
@@ -43,5 +36,7 @@
 - Scores that another copy of the game has saved, or that were put back in the file, show after
   this game's next save, or its next start.
 - A score file that can't be read is reported, and is never overwritten.
+- A score file that links outside its folder is refused, with a warning, so scores are neither read
+  nor saved. Linking the whole folder works.
 - A warning about the scores gives the reason and then the place. If it still stands on quitting,
   it's printed in full. A file that couldn't be read doesn't by itself change the exit code.
