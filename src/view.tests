@@ -2,7 +2,7 @@
 import ./levels
 import ./scores { Scores }
 import ./solver
-import ./yard { Move, Yard }
+import ./yard { Move, Yard, cars_of }
 
 // In the keys that a test types, > and < stand for the arrows that push in and pull out, and ^ and
 // _ for up and down.
@@ -131,6 +131,56 @@ test "a finish sets the best score, and a worse one leaves it" {
 
 test "a yard that's left unfinished is there on coming back" {
   expect screen_after(">cy_\ry^\r") == screen_after(">c")
+}
+
+fn Player.yard(self) -> Yard { @app.play?.game.yard else panic("the list is showing") }
+
+fn Player.shows_count(edit self, couplings: Size) -> Bool {
+  @press("").contains("Couplings {couplings} ")
+}
+
+// Whether the engine is in this siding, counting from 1, with just these cars behind it.
+fn Player.has_train(self, siding: Size, cars: Str) -> Bool {
+  yard = @yard()
+  yard.is_pushed_in and yard.route + 1 == siding and yard.cars.train == cars_of(cars)
+}
+
+fn yards_in_play(list: Str) -> List<Text> {
+  names = levels.all.map(level => level.name)
+  names.filter(name => list.lines().any(row => row.contains(name) and row.contains("in play")))
+}
+
+test "leaving a second yard keeps the first" {
+  var player = Player.new(80, 22)
+  list = player.press("\r2>cy_\r1y")
+  player.press("^\r")
+  expect player.shows_count(1) and player.has_train(2, "C.")
+  expect player.press("u<1>c").contains("2 couplings: that's par")
+  expect yards_in_play(list) == ["Primrose Halt", "Creamery Spur"]
+}
+
+test "all twelve yards can be in play, each until there's nothing left to undo" {
+  set_time_limit(120s)
+  var player = Player.new(80, 22)
+  names = levels.all.map(level => level.name)
+  expect yards_in_play(player.press("\r>cy_".repeat(12))) == names
+  for at, level in levels.all {
+    expect player.press("\r").contains(level.name) and player.shows_count(1)
+    player.press("zz")
+    expect player.shows_count(0) and player.yard() == level.start
+    expect player.press("z").contains("There's nothing to undo.")
+    expect yards_in_play(player.press("y_")) == names[at + 1..]
+  }
+}
+
+test "going on to the next yard brings back its attempt" {
+  var player = Player.new(80, 22)
+  expect player.press("_\r2>cy_\r>y^^\r" + at_par + "n").contains("Creamery Spur")
+  expect player.shows_count(1) and player.has_train(2, "VC")
+
+  list = player.press("y")
+  expect list.lines().any(row => row.contains("Primrose Halt") and row.contains("★"))
+  expect yards_in_play(list) == ["Creamery Spur", "Miller's Wharf"]
 }
 
 test "n opens the next yard only after a finish" {
