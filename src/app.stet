@@ -1,5 +1,6 @@
 // The state of the whole program. This module knows nothing about the screen.
-import ./levels
+import ./game { Game }
+import ./levels { Level }
 import ./play { Play }
 import ./scores { Scores, is_best_of }
 
@@ -40,6 +41,8 @@ pub fn App.select_by(edit self, step: Int) {
 
 // Opens the yard as the player left it, if it's the one that was set aside, or else at its start.
 pub fn App.open_selected(edit self) {
+  proved require @play is none
+  claim @has_same_attempts(old self)
   claim @selected == old @selected
   claim @play is some(opened) and opened.level == levels.all[@selected]
   claim if old @set_aside is some(earlier) and earlier.level == levels.all[@selected] {
@@ -54,6 +57,7 @@ pub fn App.open_selected(edit self) {
 }
 
 pub fn App.show_list(edit self) {
+  claim @has_same_attempts(old self)
   claim @play is none and @selected == old @selected
   claim if old @play is some(left) and not left.game.moves.is_empty() and not left.is_finished() {
     identical(@set_aside, old @play)
@@ -68,6 +72,7 @@ pub fn App.show_list(edit self) {
 
 // After the last yard, this goes back to the list.
 pub fn App.open_next(edit self) {
+  claim @has_same_attempts(old self)
   claim if @play is some(opened) {
     opened.level == levels.all[@selected] and @selected == old @selected + 1
   }
@@ -118,6 +123,20 @@ pub spec fn App.has_recorded(self, before: App) -> Bool {
     }
   }
 }
+
+// The game at a yard, whether that's open or set aside, if it's unfinished with something to undo.
+pub spec fn App.attempt(self, level: Level) -> Game? {
+  kept = try (if @is_open(level) { @play } else { @set_aside })
+  if kept.level != level or kept.game.moves.is_empty() or kept.is_finished() { return none }
+  kept.game
+}
+
+// No attempt has been lost, changed or made up.
+spec fn App.has_same_attempts(self, before: App) -> Bool {
+  every level: Level { @attempt(level) == before.attempt(level) }
+}
+
+pub spec fn App.is_open(self, level: Level) -> Bool { @play is some(open) and open.level == level }
 
 // The yard that's open is the one that's selected in the list.
 pub spec fn App.is_on_selected(self) -> Bool {

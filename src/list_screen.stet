@@ -8,6 +8,8 @@ import ./rolling_stock
 const table_width = 66
 
 pub fn handle_key(edit app: App, key: Key) {
+  proved require app.play is none
+
   match key {
     :up => app.select_by(-1)
     :down => app.select_by(1)

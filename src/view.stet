@@ -3,6 +3,7 @@ import extra/term_ui as ui
 import extra/tui { Frame, Key }
 import ./app { App }
 import ./help_screen
+import ./levels { Level }
 import ./list_screen
 import ./motion
 import ./paint
@@ -49,6 +50,12 @@ fn handle_key(edit app: App, key: Key) {
   claim app.has_recorded(old app)
   claim app.saving is :due or app.saving == old app.saving
   claim if (old app).is_on_selected() { app.is_on_selected() }
+
+  // A key can only change the attempt at a yard that's open, and that stays open.
+  claim every level: Level {
+    ((old app).is_open(level) and app.is_open(level))
+      or app.attempt(level) == (old app).attempt(level)
+  }
 
   pass_to_screen(edit app, key)
   app.record_if_finished()

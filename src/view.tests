@@ -306,7 +306,7 @@ table MoveKey | key: Str | move: Move {
 type Logbook {
   open: SmallYard = 0,
   moves: List<Move> = [],
-  set_aside: (SmallYard, List<Move>)? = none,
+  left_at: [List<Move>; 3] = [[], [], []],  // The moves that each yard will reopen with.
   bests: [Size?; 3] = [none; 3],
 }
 
@@ -320,13 +320,11 @@ fn Logbook.make(edit self, move: Move) {
   if @yard().is_finished() { @bests[@open] = min(@count(), @bests[@open] else @count()) }
 }
 
-fn Logbook.go_to(edit self, next: SmallYard) {
-  if not @moves.is_empty() and not @yard().is_finished() { @set_aside = (@open, copy @moves) }
-  (@open, @moves) = (next, [])
-  if @set_aside is some((left, moves)) and left == next {
-    (@moves, @set_aside) = (copy moves, none)
-  }
+fn Logbook.leave(edit self) {
+  @left_at[@open] = if @yard().is_finished() { [] } else { @moves }
 }
+
+fn Logbook.go_to(edit self, next: SmallYard) { (@open, @moves) = (next, copy @left_at[next]) }
 
 // This solves the yard afresh, so it shares nothing with the solution that the game keeps.
 fn Logbook.best_total(self) -> Size {
@@ -366,7 +364,8 @@ fn Logbook.expect_list(self, screen: Str) {
     row = screen.lines().first_where(line => line.contains(level.name)) else panic("it's unlisted")
     score = if best is some(count) { "{count}" } else { "-" }
     star = if best == level.par { " ★" } else { "" }
-    expect row.words().list().join(" ").ends_with(" {level.par} {score}{star}")
+    mark = if @left_at[at].is_empty() { "" } else { " in play" }
+    expect row.words().list().join(" ").ends_with(" {level.par} {score}{star}{mark}")
   }
 }
 
@@ -408,6 +407,7 @@ fn play_beside_logbook(steps: [Step]) {
       }
       :read_help => player.press("?c")
       :go_to(next) => {
+        logbook.leave()
         logbook.expect_list(player.press("y"))
         player.press("^".repeat(logbook.open) + "_".repeat(next) + "\r")
         logbook.go_to(next)
@@ -415,6 +415,7 @@ fn play_beside_logbook(steps: [Step]) {
     }
 
     logbook.expect_yard_screen(player.press(""))
+    expect player.yard() == logbook.yard()
   }
 }
 
