@@ -1,9 +1,6 @@
 # Notes
 
 ## Open questions
-- **How many half-played yards should be kept?** Here it's one, until the program quits. Leaving
-  another after any move, even setting the switches as they already are, drops it without warning.
-  The other way is to keep one for each yard.
 - **Should undo take back a restart?** Here it doesn't, so a stray `r` loses the attempt.
 - **Should keys work while the terminal is too small?** Here they do, unseen, so they can move cars,
   restart or finish a yard. The other way is to take only `q`.
@@ -15,8 +12,10 @@
 3. Cars never pass through each other, vanish or appear, in the yard or on the screen.
 4. No siding is left with more cars than it holds, and the lead never takes more than it holds.
 5. A move that's refused changes nothing, costs nothing, and gives me a reason that's true.
-6. Undo is free: it puts back the cars and the count exactly as they were.
+6. Undo is free: it puts back the cars and the count exactly as they were, across visits to other
+   yards.
 7. My best score for a yard is kept, and is only ever replaced by a better one.
+8. Nothing that I do in one yard changes my attempt at another.
 
 ## Other rules
 - One press of the couple key hooks on every car that's standing in that siding, and counts one.
@@ -30,6 +29,9 @@
 - Cars of one kind are interchangeable, and so are all the spares.
 - Cars can't be left on the lead, and the switches can only be thrown while the train is on it.
 - After a finish, moves are refused, but undo still works, and the score stands.
+- A yard that's unfinished and has something to undo is "in play", and the list says so. Each is
+  kept until the program quits, and reopens as it was left, from the list or by going on to the
+  next. A yard that's left finished opens at its start, with nothing to undo.
 - Every yard is open from the start, and the list begins at the first that hasn't been finished.
 - A score is saved as soon as its yard is finished. If that fails, the game says so and goes on. It
   tries again on quitting, and exits with 1 if that fails too.

@@ -40,6 +40,7 @@ It needs a UTF-8 terminal of at least 80 by 22, and the yard grows to fill a lar
 
 To make par in the first yard, press `Enter` to open it, and then `2` `→` `c` `u` `←` `1` `→` `c`.
 
+A yard that you leave unfinished is listed as "in play", and is there as you left it until you quit.
 Best scores are kept in `freight-yard/scores.json`, under `$XDG_STATE_HOME` or `~/.local/state`.
 
 ## How sure it is
@@ -62,7 +63,11 @@ Best scores are kept in `freight-yard/scores.json`, under `$XDG_STATE_HOME` or `
   the fewest that can finish from there.
 - The replay follows a route that finishes the open yard at par, and leaves the player's game alone.
 - All of that holds through undo, restart and replay. The yard that opens is the one that's
-  selected, and the one that was set aside comes back as it was left.
+  selected.
+
+*Attempts*
+- Leaving or opening a yard loses no unfinished attempt, and each comes back as it was left. No key
+  changes the attempt at any yard but the open one.
 
 *Scores*
 - After any key, a finished yard's best is the lower of that game's count and its earlier best, and

@@ -13,16 +13,19 @@ pub type App {
   pub score_trouble: Text = "",  // Why the scores couldn't be read or saved.
   pub readonly selected: Size,   // A position in `levels.all`.
   pub play: Play? = none,        // The selected yard, or none while the list of yards is showing.
-  set_aside: Play? = none,       // The yard that the player last left unfinished.
   pub shows_help: Bool = false,
+
+  // The yards that were in play when the player last left them. They're shared, since the state is
+  // copied at every key.
+  set_aside: Map<Level, Frozen<Play>> = Map(),
 }
+  claim every level, left in @set_aside { left.level == level and left.is_in_play() }
+
   // Only a finish changes a score, or a better one from the file.
   claim every method except [record_if_finished, merge_scores] { identical(@scores, old @scores) }
 
-  // Only opening or leaving a yard touches the one that's set aside.
-  claim every method except [open_selected, show_list, open_next] {
-    identical(@set_aside, old @set_aside)
-  }
+  // Only leaving a yard touches those that are set aside.
+  claim every method except [show_list, open_next] { identical(@set_aside, old @set_aside) }
 
 // Selects the first yard that hasn't been finished.
 pub fn App.new(take scores: Scores) -> App {
@@ -39,34 +42,35 @@ pub fn App.select_by(edit self, step: Int) {
   @selected = (@selected + step).floor_mod(levels.all.size)
 }
 
-// Opens the yard as the player left it, if it's the one that was set aside, or else at its start.
+// Whether the list should say that the player has left an attempt at this yard.
+pub fn App.is_set_aside(self, level: Level) -> Bool {
+  claim if @play is none { result == (@attempt(level) is not none) }
+
+  @set_aside.has(level)
+}
+
+// Opens the yard as the player left it, if it was set aside, or else at its start.
 pub fn App.open_selected(edit self) {
   proved require @play is none
-  claim @has_same_attempts(old self)
-  claim @selected == old @selected
+  claim @has_same_attempts(old self) and @selected == old @selected
   claim @play is some(opened) and opened.level == levels.all[@selected]
-  claim if old @set_aside is some(earlier) and earlier.level == levels.all[@selected] {
-    identical(@play, old @set_aside) and @set_aside is none
-  } else {
-    @play is some(opened) and opened.game.moves.is_empty() and identical(@set_aside, old @set_aside)
-  }
+  claim @is_as_left(old self)
 
   level = levels.all[@selected]
-  is_resuming = @set_aside is some(earlier) and earlier.level == level
-  @play = if is_resuming { @set_aside.take() } else { Play.new(level) }
+  @play = if @set_aside.get(level) is some(left) { left.value } else { Play.new(level) }
 }
 
 pub fn App.show_list(edit self) {
-  claim @has_same_attempts(old self)
-  claim @play is none and @selected == old @selected
-  claim if old @play is some(left) and not left.game.moves.is_empty() and not left.is_finished() {
-    identical(@set_aside, old @play)
-  } else {
-    identical(@set_aside, old @set_aside)
+  claim @has_same_attempts(old self) and @play is none and @selected == old @selected
+  claim if old @play is some(left) and left.is_in_play() {
+    @set_aside.get(left.level) is some(kept) and identical(kept.value, left)
   }
 
-  if @play.take() is some(left) and not left.game.moves.is_empty() and not left.is_finished() {
-    @set_aside = left
+  left = @play.take() else return
+  if left.is_in_play() {
+    @set_aside[left.level] = Frozen.of(left)
+  } else {
+    _ = @set_aside.swap_remove(left.level)
   }
 }
 
@@ -77,14 +81,7 @@ pub fn App.open_next(edit self) {
     opened.level == levels.all[@selected] and @selected == old @selected + 1
   }
 
-  // Going on from a finish keeps the yard that was set aside, or comes back to it.
-  claim if old @play is some(left) and left.is_finished() and old @set_aside is some(earlier) {
-    if @play is some(opened) and opened.level == earlier.level {
-      identical(opened, earlier)
-    } else {
-      identical(@set_aside, old @set_aside)
-    }
-  }
+  claim if (old self).is_on_selected() { @is_as_left(old self) }
 
   @show_list()
   if @selected + 1 < levels.all.size {
@@ -124,11 +121,20 @@ pub spec fn App.has_recorded(self, before: App) -> Bool {
   }
 }
 
+// The open yard is just as it was set aside, or else it's at its start.
+spec fn App.is_as_left(self, before: App) -> Bool {
+  opened = @play else return true
+  left = before.set_aside.get(opened.level) else return opened.game.moves.is_empty()
+  identical(opened, left.value)
+}
+
 // The game at a yard, whether that's open or set aside, if it's unfinished with something to undo.
 pub spec fn App.attempt(self, level: Level) -> Game? {
-  kept = try (if @is_open(level) { @play } else { @set_aside })
-  if kept.level != level or kept.game.moves.is_empty() or kept.is_finished() { return none }
-  kept.game
+  if @play is some(open) and open.level == level {
+    return if open.is_in_play() { open.game } else { none }
+  }
+
+  @set_aside.get(level)?.game
 }
 
 // No attempt has been lost, changed or made up.

@@ -5,7 +5,7 @@ import ./levels { Level }
 import ./paint
 import ./rolling_stock
 
-const table_width = 66
+const table_width = 74
 
 pub fn handle_key(edit app: App, key: Key) {
   proved require app.play is none
@@ -31,12 +31,18 @@ pub fn draw(edit frame: Frame, app: App) {
   front = (frame.columns - scale.train_width(order.size)) / 2
   rolling_stock.draw_train(edit frame, front, top + 2, order, scale)
 
-  headings = table_row(["", "Yard", "Lead", "Sidings", "Par", "Best", ""])
+  headings = table_row(["", "Yard", "Lead", "Sidings", "Par", "Best", "", ""])
   paint.centered(edit frame, top + 4, headings, paint.faint)
   for at, level in levels.all {
     best = app.scores.best(level.name)
     style = if is_at_par(level, best) { paint.good } else { paint.plain }
-    text = level_row(at, level, best, is_selected: at == app.selected)
+    text = level_row(
+      at,
+      level,
+      best,
+      is_selected: at == app.selected,
+      is_in_play: app.is_set_aside(level),
+    )
     paint.centered(edit frame, top + 5 + at, text, Style { ..style, reverse: at == app.selected })
   }
 
@@ -51,7 +57,7 @@ pub fn draw(edit frame: Frame, app: App) {
 
 fn is_at_par(level: Level, best: Size?) -> Bool { best == level.par }
 
-fn level_row(at: Size, level: Level, best: Size?, is_selected: Bool) -> Text {
+fn level_row(at: Size, level: Level, best: Size?, is_selected: Bool, is_in_play: Bool) -> Text {
   layout = level.start.layout
   table_row([
     if is_selected { "▶ {at + 1}" } else { "{at + 1}" },
@@ -61,11 +67,13 @@ fn level_row(at: Size, level: Level, best: Size?, is_selected: Bool) -> Text {
     "{level.par}",
     if best is some(count) { "{count}" } else { "-" },
     if is_at_par(level, best) { "★" } else { "" },
+    if is_in_play { "in play" } else { "" },
   ])
 }
 
-fn table_row(cells: [Text; 7]) -> Text {
+fn table_row(cells: [Text; 8]) -> Text {
   left =
     "{cells[0].pad_start(5)}  {cells[1].pad_end(22)}{cells[2].pad_end(7)}{cells[3].pad_end(12)}"
-  "{left}{cells[4].pad_start(4)}{cells[5].pad_start(8)}  {cells[6]}".pad_end(table_width)
+  right = "{cells[4].pad_start(4)}{cells[5].pad_start(8)}  {cells[6].pad_end(3)}{cells[7]}"
+  (left + right).pad_end(table_width)
 }

@@ -63,6 +63,13 @@ pub fn Play.new(take level: Level) -> Play {
 
 pub fn Play.is_finished(self) -> Bool { @game.yard.is_finished() }
 
+// Whether there's an attempt here to come back to.
+pub fn Play.is_in_play(self) -> Bool {
+  claim result == (@game.yard.cars.train != @level.start.layout.order and @game.moves.size > 0)
+
+  not @is_finished() and not @game.moves.is_empty()
+}
+
 pub fn Play.make(edit self, move: Move) {
   claim @has_tried(move, old @game)
 
