@@ -70,6 +70,16 @@ test "a score that has been shown survives a power cut" with scenarios {
   })
 }
 
+test "going back to an earlier, worse finish leaves the saved best alone" with scenarios {
+  on_machine(() => {
+    game = start_game()
+    press(game, "\r2\x1b[Ccucu\x1b[D1\x1b[Cc", "Best 3")
+    press(game, "r2\x1b[Ccu\x1b[D1\x1b[Cc", "Couplings 2   Par 2   Best 2")
+    press(game, "z".repeat(9), "Couplings 3   Par 2   Best 2")
+    expect quit(game) == 0 and saved_best("Primrose Halt") == 2
+  })
+}
+
 test "two copies that finish at once keep the better score" with scenarios {
   on_machine(() => {
     (first, second) = (start_game(), start_game())

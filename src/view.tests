@@ -183,6 +183,49 @@ test "going on to the next yard brings back its attempt" {
   expect yards_in_play(list) == ["Creamery Spur", "Miller's Wharf"]
 }
 
+test "undo takes back a restart, and a second r adds no step" {
+  var player = Player.new(80, 22)
+  player.press("\r2>crr")
+  expect player.shows_count(0) and player.yard() == levels.all[0].start
+  expect player.press("z").contains("Took back the restart.")
+  expect player.shows_count(1) and player.has_train(2, "C.")
+  player.press("z")
+  expect player.shows_count(0) and player.has_train(2, "")
+}
+
+test "undo goes back through several restarts, after a visit to the list" {
+  var player = Player.new(80, 22)
+  expect yards_in_play(player.press("\r2>cr1>cry")) == ["Primrose Halt"]
+  expect player.press("\rh").contains("You can still make par.")
+  expect player.shows_count(0) and player.yard() == levels.all[0].start
+  player.press("z")
+  expect player.shows_count(1) and player.has_train(1, "V")
+  player.press("zzz")
+  expect player.shows_count(0) and player.yard() == levels.all[0].start
+  player.press("z")
+  expect player.shows_count(1) and player.has_train(2, "C.")
+}
+
+const in_three = "2>cucu<1>c"
+
+test "taking back the restart of a finished yard shows that finish again" {
+  var player = Player.new(80, 22)
+  expect player.press("\r" + in_three + "r" + at_par).contains("Couplings 2   Par 2   Best 2")
+  player.press("z".repeat(8))
+  expect player.shows_count(0) and player.yard() == levels.all[0].start
+
+  screen = player.press("z")
+  expect screen.contains("Took back the restart.") and screen.contains("n next yard")
+  expect screen.contains("Couplings 3   Par 2   Best 2")
+  expect screen.contains("3 couplings, which is 1 over par")
+  expect engine_column(screen) is not none and engine_column(player.wait(4s)) is none
+}
+
+test "help says that undo takes back a restart" {
+  var player = Player.new(80, 22)
+  expect player.press("?").lines().any(line => line.contains("Undo") and line.contains("restart"))
+}
+
 test "n opens the next yard only after a finish" {
   expect screen_after("n") == screen_after("")
   expect screen_after(at_par + "n").contains("Creamery Spur")
