@@ -34,3 +34,8 @@ pub fn Game.undo(edit self) -> Move? {
   @yard = @start.after_all(@moves)
   last
 }
+
+// This game is one step on from `before`, which is what undo brings back.
+pub spec fn Game.follows(self, before: Game) -> Bool {
+  @start == before.start and @moves.size > 0 and before.moves == @moves[..@moves.size - 1]
+}

@@ -28,6 +28,9 @@ pub type Play {
   claim is_fewest(@level.start.layout, @level.start.position(), @par)
   claim every method { @level == old @level and @par == old @par }
 
+  // Whatever changes the game is one step, which undo takes back.
+  claim every method except [undo] { @game == old @game or @game.follows(old @game) }
+
   // A hint is only on show in the position that it's for. Its total is the best that's left.
   claim if @notice is :hint(hint, best_total) {
     @solution.hint(@game.yard) == hint
@@ -107,6 +110,9 @@ pub fn Play.throw_switches_by(edit self, step: Int) {
 }
 
 pub fn Play.undo(edit self) {
+  claim every before: Game {
+    if (old @game).follows(before) { @game == before }
+  }
   claim @game.moves == (old @game).moves[..max(old @game.moves.size - 1, 0)]
 
   @notice = if @game.undo() is some(move) { :undone(move) } else { :nothing_to_undo }

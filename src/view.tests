@@ -345,29 +345,45 @@ table MoveKey | key: Str | move: Move {
   pull_out    | "<"      | :pull_out
 }
 
+type Entry = made(Move) | restarted
+
 // What the player could have written down as they played.
 type Logbook {
   open: SmallYard = 0,
-  moves: List<Move> = [],
-  left_at: [List<Move>; 3] = [[], [], []],  // The moves that each yard will reopen with.
+  pages: [List<Entry>; 3] = [[], [], []],  // One for each yard. Undo strikes out the last entry.
   bests: [Size?; 3] = [none; 3],
 }
 
-fn Logbook.yard(self) -> Yard { levels.all[@open].start.after_all(@moves) }
+// The moves since the last restart that stands.
+fn Logbook.moves(self) -> List<Move> {
+  var moves = List<Move>()
+  for entry in @pages[@open] {
+    match entry {
+      :made(move) => moves.push(move)
+      :restarted => moves.clear()
+    }
+  }
 
-fn Logbook.count(self) -> Size { @moves.count(move => move == :couple) }
+  moves
+}
+
+fn Logbook.yard(self) -> Yard { levels.all[@open].start.after_all(@moves()) }
+
+fn Logbook.count(self) -> Size { @moves().count(move => move == :couple) }
 
 fn Logbook.make(edit self, move: Move) {
   if @yard().refusal(move) is not none { return }
-  @moves.push(move)
+  @pages[@open].push(:made(move))
   if @yard().is_finished() { @bests[@open] = min(@count(), @bests[@open] else @count()) }
 }
 
-fn Logbook.leave(edit self) {
-  @left_at[@open] = if @yard().is_finished() { [] } else { @moves }
+fn Logbook.restart(edit self) {
+  if not @moves().is_empty() { @pages[@open].push(:restarted) }
 }
 
-fn Logbook.go_to(edit self, next: SmallYard) { (@open, @moves) = (next, copy @left_at[next]) }
+fn Logbook.leave(edit self) {
+  if @yard().is_finished() { @pages[@open].clear() }
+}
 
 // This solves the yard afresh, so it shares nothing with the solution that the game keeps.
 fn Logbook.best_total(self) -> Size {
@@ -407,9 +423,18 @@ fn Logbook.expect_list(self, screen: Str) {
     row = screen.lines().first_where(line => line.contains(level.name)) else panic("it's unlisted")
     score = if best is some(count) { "{count}" } else { "-" }
     star = if best == level.par { " ★" } else { "" }
-    mark = if @left_at[at].is_empty() { "" } else { " in play" }
+    mark = if @pages[at].is_empty() { "" } else { " in play" }
     expect row.words().list().join(" ").ends_with(" {level.par} {score}{star}{mark}")
   }
+}
+
+fn undo_beside_logbook(edit player: Player, edit logbook: Logbook) {
+  screen = player.press("z")
+  undone = logbook.pages[logbook.open].pop()
+  logbook.expect_yard_screen(screen)
+  expect player.yard() == logbook.yard()
+  expect screen.contains("Took back the restart.") == (undone == :restarted)
+  expect screen.contains("There's nothing to undo.") == (undone is none)
 }
 
 fn play_beside_logbook(steps: [Step]) {
@@ -421,13 +446,10 @@ fn play_beside_logbook(steps: [Step]) {
         player.press(pressed.key)
         logbook.make(pressed.move)
       }
-      :undo => {
-        player.press("z")
-        _ = logbook.moves.pop()
-      }
+      :undo => undo_beside_logbook(edit player, edit logbook)
       :restart => {
         player.press("r")
-        logbook.moves.clear()
+        logbook.restart()
       }
       :hint => logbook.expect_outlook(player.press("h"))
       :finish => {
@@ -453,13 +475,16 @@ fn play_beside_logbook(steps: [Step]) {
         logbook.leave()
         logbook.expect_list(player.press("y"))
         player.press("^".repeat(logbook.open) + "_".repeat(next) + "\r")
-        logbook.go_to(next)
+        logbook.open = next
       }
     }
 
     logbook.expect_yard_screen(player.press(""))
     expect player.yard() == logbook.yard()
   }
+
+  // Undo leads all the way back to the start, and no further.
+  for _ in 0..=logbook.pages[logbook.open].size { undo_beside_logbook(edit player, edit logbook) }
 }
 
 test "the numbers on the screen agree with a logbook of the player's moves" (steps: Steps) {
