@@ -1,7 +1,6 @@
 # Notes
 
 ## Open questions
-- **Should undo take back a restart?** Here it doesn't, so a stray `r` loses the attempt.
 - **Should keys work while the terminal is too small?** Here they do, unseen, so they can move cars,
   restart or finish a yard. The other way is to take only `q`.
 
@@ -12,8 +11,8 @@
 3. Cars never pass through each other, vanish or appear, in the yard or on the screen.
 4. No siding is left with more cars than it holds, and the lead never takes more than it holds.
 5. A move that's refused changes nothing, costs nothing, and gives me a reason that's true.
-6. Undo is free: it puts back the cars and the count exactly as they were, across visits to other
-   yards.
+6. Undo is free: it puts back the cars and the count exactly as they were, across restarts and
+   visits to other yards.
 7. My best score for a yard is kept, and is only ever replaced by a better one.
 8. Nothing that I do in one yard changes my attempt at another.
 
@@ -29,6 +28,12 @@
 - Cars of one kind are interchangeable, and so are all the spares.
 - Cars can't be left on the lead, and the switches can only be thrown while the train is on it.
 - After a finish, moves are refused, but undo still works, and the score stands.
+- A restart is one step for undo, which takes back the moves since it, then the restart, and then
+  the moves before it. With no move standing since the start or the last restart, `r` adds no step.
+- The count, a hint's total and the score take in only the couplings since the last restart that
+  stands.
+- Taking back the restart of a finished yard shows that finish again: the train leaves, and the
+  result is under "Took back the restart.", unless a warning about the scores needs that row.
 - A yard that's unfinished and has something to undo is "in play", and the list says so. Each is
   kept until the program quits, and reopens as it was left, from the list or by going on to the
   next. A yard that's left finished opens at its start, with nothing to undo.

@@ -33,7 +33,7 @@ It needs a UTF-8 terminal of at least 80 by 22, and the yard grows to fill a lar
 | `→`, `←` | Push in, and pull back out |
 | `c` | Couple to all the cars that stand in the siding. Only this counts |
 | `u` | Uncouple the last car, and leave it in the siding |
-| `z`, `r` | Undo, and restart |
+| `z`, `r` | Undo, and restart. Undo takes back a restart too |
 | `h` | Show the next move toward the best finish from here |
 | `s`, `n` | After a finish, watch the solver's route, or go to the next yard |
 | `y`, `?`, `q` | List the yards, show the rules, and quit |
@@ -53,7 +53,8 @@ Best scores are kept in `freight-yard/scores.json`, under `$XDG_STATE_HOME` or `
   short. The finished train leaves straight from its siding, so it may be longer.
 - A move is refused exactly when the rules in src/rulebook.stet forbid it, and then neither the cars
   nor the count change. The reason is about that move, and is true for as long as it's on show.
-- Undo takes back the last move, and leaves the cars and the count as they were before it.
+- Undo takes back the last move or restart, and leaves the cars, the count and all that can still
+  be undone as they were before it. A restart with no move standing changes none of those.
 
 *Par and hints*
 - The par of the open yard can be matched by the player's own moves, and can't be beaten.

@@ -124,7 +124,7 @@ pub spec fn App.has_recorded(self, before: App) -> Bool {
 // The open yard is just as it was set aside, or else it's at its start.
 spec fn App.is_as_left(self, before: App) -> Bool {
   opened = @play else return true
-  left = before.set_aside.get(opened.level) else return opened.game.moves.is_empty()
+  left = before.set_aside.get(opened.level) else return not opened.game.can_undo()
   identical(opened, left.value)
 }
 

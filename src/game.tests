@@ -1,6 +1,6 @@
 import ./yard { Layout, Refusal, cars_of }
 
-type Step = make(Move) | throw_to(Siding) | undo
+type Action = make(Move) | throw_to(Siding) | undo | restart
 type Siding = Size where it < 3
 
 fn new_game() -> Game {
@@ -25,15 +25,21 @@ test "there's nothing to undo at the start" {
   expect game.undo() is none and game == new_game()
 }
 
-test "undo puts back the cars and the count, however far it goes" (steps: List<Step>) {
+test "undo puts back the cars and the count, however far it goes" (actions: List<Action>) {
   var game = new_game(), earlier = List<Game>()
-  for step in steps {
-    move = match step {
+  for action in actions {
+    move = match action {
       :make(move) => move
       :throw_to(siding) => Move.throw_switches(siding)
       :undo => {
         _ = game.undo()
         expect game == (earlier.pop() else new_game())
+        continue
+      }
+      :restart => {
+        if not game.moves.is_empty() { earlier.push(game) }
+        game.restart()
+        expect game.yard == game.start and game.couplings() == 0
         continue
       }
     }

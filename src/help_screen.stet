@@ -17,7 +17,7 @@ const keys = [
   ("c", "Couple to all the cars that stand in the siding"),
   ("u", "Uncouple the last car, and leave it in the siding"),
   ("←", "Pull back out onto the lead"),
-  ("z", "Undo a move, and take back its coupling"),
+  ("z", "Undo a move and its coupling, or take back a restart"),
   ("h", "Show the next move toward the best finish from here"),
   ("r", "Restart the yard"),
   ("y Esc", "Go to the list of yards"),

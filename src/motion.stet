@@ -20,9 +20,11 @@ pub spec fn Motion.suits(self, yard: Yard) -> Bool {
 
 pub fn Motion.standing() -> Motion { Motion {} }
 
+pub fn Motion.departing() -> Motion { Motion { run: :departing } }
+
 // `yard` is the yard after the move.
 pub fn Motion.after(move: Move, yard: Yard) -> Motion {
-  if yard.is_finished() { return Motion { run: :departing } }
+  if yard.is_finished() { return Motion.departing() }
   match move {
     :push_in => Motion { run: :pushing }
     :pull_out => Motion { run: :pulling }

@@ -1,5 +1,5 @@
 // A yard that's open for play, and what the player was last told about it.
-import ./game { Game }
+import ./game { Game, Step }
 import ./levels { Level }
 import ./motion { Motion }
 import ./replay { Control, Replay }
@@ -10,7 +10,7 @@ pub type Notice =
   | story
   | moved(Move)
   | refused(Refusal)
-  | undone(Move)
+  | undone(Step)
   | nothing_to_undo
   | hint(Hint, best_total: Size)  // The total includes the couplings that have been made.
 
@@ -55,7 +55,7 @@ pub type Play {
 
 // A yard is settled in full before it opens, which takes up to a second for the largest.
 pub fn Play.new(take level: Level) -> Play {
-  claim result.level == old level and result.game.moves.is_empty()
+  claim result.level == old level and not result.game.can_undo()
 
   solution = solver.solve(level.start) else panic("every yard on offer can be finished")
   proof yard.reaches_itself(level.start)
@@ -68,9 +68,11 @@ pub fn Play.is_finished(self) -> Bool { @game.yard.is_finished() }
 
 // Whether there's an attempt here to come back to.
 pub fn Play.is_in_play(self) -> Bool {
-  claim result == (@game.yard.cars.train != @level.start.layout.order and @game.moves.size > 0)
+  claim result
+    == (@game.yard.cars.train != @level.start.layout.order
+      and @game.moves.size + @game.before_restarts.size > 0)
 
-  not @is_finished() and not @game.moves.is_empty()
+  not @is_finished() and @game.can_undo()
 }
 
 pub fn Play.make(edit self, move: Move) {
@@ -113,10 +115,13 @@ pub fn Play.undo(edit self) {
   claim every before: Game {
     if (old @game).follows(before) { @game == before }
   }
-  claim @game.moves == (old @game).moves[..max(old @game.moves.size - 1, 0)]
 
-  @notice = if @game.undo() is some(move) { :undone(move) } else { :nothing_to_undo }
-  @motion = Motion.standing()
+  claim if (old @game).can_undo() { (old @game).follows(@game) } else { @game == old @game }
+
+  @notice = if @game.undo() is some(step) { :undone(step) } else { :nothing_to_undo }
+
+  // Taking back a restart can return to a finish, and then the train leaves again.
+  @motion = if @game.yard.is_finished() { Motion.departing() } else { Motion.standing() }
 }
 
 pub fn Play.ask_for_hint(edit self) {
@@ -154,8 +159,9 @@ pub fn Play.close_replay(edit self) {
 
 pub fn Play.restart(edit self) {
   claim @game.moves.is_empty()
+  claim if (old @game).moves.is_empty() { @game == old @game }
 
-  @game = Game.new(@level.start)
+  @game.restart()
   @notice = :story
   @motion = Motion.standing()
 }

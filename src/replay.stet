@@ -15,7 +15,7 @@ pub type Replay {
   // The game is part of the way along a route that finishes the yard.
   claim are_allowed(@game.start.layout, @game.start.position(), @route)
   claim finishes(@game.start.layout, @game.start.position(), @route)
-  claim @game.moves.is_prefix_of(@route)
+  claim @game.moves.is_prefix_of(@route) and @game.before_restarts.is_empty()
   claim @motion.suits(@game.yard)
   claim every method { @route == old @route and @game.start == old @game.start }
 

@@ -102,6 +102,9 @@ fn draw(edit frame: Frame, app: App) {
   }
 }
 
+// A warning takes the place of whatever is on its row.
 fn draw_score_trouble(edit frame: Frame, row: Int, app: App) {
+  if app.score_trouble.is_empty() { return }
+  paint.fill(edit frame, row, row + 1, paint.plain)
   paint.centered(edit frame, row, tui.truncate(app.score_trouble, frame.columns), paint.warning)
 }

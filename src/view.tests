@@ -221,6 +221,12 @@ test "taking back the restart of a finished yard shows that finish again" {
   expect engine_column(screen) is not none and engine_column(player.wait(4s)) is none
 }
 
+test "a warning about the scores has its row to itself, when a finish is shown again" {
+  var player = Player.new(80, 22)
+  player.app.score_trouble = "No room."
+  expect player.press("\r" + at_par + "rz").lines()[19].trim() == "No room."
+}
+
 test "help says that undo takes back a restart" {
   var player = Player.new(80, 22)
   expect player.press("?").lines().any(line => line.contains("Undo") and line.contains("restart"))

@@ -1,4 +1,5 @@
 // What the player is told about each move.
+import ./game { Step }
 import ./solver { Hint }
 import ./yard { Move, Refusal, Yard }
 
@@ -19,12 +20,13 @@ pub fn moved(move: Move, yard: Yard) -> Text {
   }
 }
 
-pub table undone(move: Move) -> Str {
-  :throw_switches(_) => "The switches are back as they were."
-  :push_in           => "Took back the push in."
-  :couple            => "Took back the coupling, so it doesn't count."
-  :uncouple          => "Took back the uncoupling."
-  :pull_out          => "Took back the pull out."
+pub table undone(step: Step) -> Str {
+  :made(:throw_switches(_)) => "The switches are back as they were."
+  :made(:push_in)           => "Took back the push in."
+  :made(:couple)            => "Took back the coupling, so it doesn't count."
+  :made(:uncouple)          => "Took back the uncoupling."
+  :made(:pull_out)          => "Took back the pull out."
+  :restart                  => "Took back the restart."
 }
 
 pub fn refused(reason: Refusal, yard: Yard) -> Text {

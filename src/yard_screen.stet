@@ -42,6 +42,9 @@ pub fn draw(edit frame: Frame, play: Play, best: Size?) {
   paint.centered(edit frame, frame.rows - 4, text, style)
   if play.notice is :hint(_, best_total) {
     paint.centered(edit frame, frame.rows - 3, words.outlook(best_total, play.par), paint.plain)
+  } else if play.notice is :undone(_) and play.is_finished() {
+    verdict = words.verdict(play.game.couplings(), play.par)
+    paint.centered(edit frame, frame.rows - 3, verdict, paint.good)
   }
 
   draw_keys(edit frame, play)
@@ -80,7 +83,7 @@ fn message(play: Play) -> (Text, Style) {
     :moved(_) if yard.is_finished() => (words.verdict(play.game.couplings(), play.par), paint.good)
     :moved(move) => (words.moved(move, yard), paint.plain)
     :refused(reason) => (words.refused(reason, yard), paint.warning)
-    :undone(move) => (words.undone(move), paint.plain)
+    :undone(step) => (words.undone(step), paint.plain)
     :hint(next, _) => (words.hint(next, yard), paint.advice)
     :nothing_to_undo => ("There's nothing to undo.", paint.warning)
   }
