@@ -29,6 +29,11 @@ fn Player.wait(edit self, time: Duration) -> ignorable Text {
   @press("")
 }
 
+fn Player.resize(edit self, columns: Size, rows: Size) -> ignorable Text {
+  @session.resize((columns, rows))
+  @press("")
+}
+
 // Opens the first yard, and then types the keys.
 fn screen_after(keys: Str) -> Text {
   var player = Player.new()
@@ -82,6 +87,27 @@ test "restart puts the yard back as it was" { expect screen_after("2>cu<r") == s
 test "a terminal that's too small says so" {
   var player = Player.new(each(30, 79), each(5, 24))
   expect player.press("").contains("to 80 by 22")
+}
+
+test "a yard isn't played behind the notice that the terminal is too small" {
+  var player = Player.new(80, 22)
+  player.press("\r2>cu<1>")
+  player.resize(60, 15)
+  player.press("czr?y")
+
+  screen = player.resize(80, 22)
+  expect screen.contains("Couplings 1   Par 2") and not screen.contains("Best")
+  expect player.has_train(1, "C")
+  expect player.press("c").contains("2 couplings: that's par")
+}
+
+test "the list takes no keys in a terminal that starts too small, and q quits as it says" {
+  var player = Player.new(79, 22)
+  player.press("_\r")
+  expect player.resize(80, 22).contains("▶ 1  Primrose Halt")
+  expect player.resize(80, 21).contains("q quits") and not player.session.has_quit()
+  player.press("q")
+  expect player.session.has_quit()
 }
 
 // Returns the key that the hint on this screen names.
