@@ -352,6 +352,46 @@ test "no keys or sizes break the screen, or spoil a best score" (
   expect player.app.scores.best("Primrose Halt") == 2
 }
 
+// The keys that lead to each screen.
+table Screen    | keys: Str {
+  list          | "\r>cy"
+  yard          | "\r2>cu<1>"
+  restarted     | "\r>cr"
+  finish        | "\r2>cu<1>c"
+  paused_replay | "\r2>cu<1>cs >"
+  help          | "\r>?"
+}
+
+type Narrow = Size where it < 80
+type Short = Size where it < 22
+type TooSmall = narrow(columns: Narrow, rows: u8) | short(columns: u8, rows: Short)
+
+test "on any screen, keys in a terminal that's too small might as well not have been pressed" (
+  size: TooSmall,
+  choices: List<u8>,
+) {
+  set_time_limit(120s)
+  screen = each(Screen.all)
+  var player = Player.new(80, 22), untouched = Player.new(80, 22)
+  player.press(screen.keys)
+  untouched.press(screen.keys)
+
+  notice = match size {
+    :narrow(columns, rows) => player.resize(columns, rows % 64)
+    :short(columns, rows) => player.resize(columns, rows)
+  }
+
+  keys = "\r\x1b\x7f12><cCu^_zhrsny? ".char_list()
+  for choice in choices.first_items(10) {
+    expect player.press("{keys[choice % keys.size]}") == notice
+  }
+
+  expect player.resize(80, 22) == untouched.press("")
+  expect player.app.scores == untouched.app.scores and player.app.saving == untouched.app.saving
+  expect player.app.play?.game == untouched.app.play?.game and not player.session.has_quit()
+  expect player.press("z") == untouched.press("z")
+}
+
 // The first three yards are quick to solve, and differ in par and in their number of sidings.
 type SmallYard = Size where it < 3
 
