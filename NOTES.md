@@ -1,8 +1,7 @@
 # Notes
 
 ## Open questions
-- **Should keys work while the terminal is too small?** Here they do, unseen, so they can move cars,
-  restart or finish a yard. The other way is to take only `q`.
+None.
 
 ## Rules that must always hold
 1. Par is the fewest couplings that can finish the yard. I can always match it, and never beat it.
@@ -15,6 +14,7 @@
    visits to other yards.
 7. My best score for a yard is kept, and is only ever replaced by a better one.
 8. Nothing that I do in one yard changes my attempt at another.
+9. While the terminal is too small, no key changes a yard or a score.
 
 ## Other rules
 - One press of the couple key hooks on every car that's standing in that siding, and counts one.
@@ -37,6 +37,8 @@
 - A yard that's unfinished and has something to undo is "in play", and the list says so. Each is
   kept until the program quits, and reopens as it was left, from the list or by going on to the
   next. A yard that's left finished opens at its start, with nothing to undo.
+- While the terminal is too small, `q` and Ctrl-C quit, and the notice says that `q` does. Every other
+  key is ignored, even Ctrl-Z, and isn't saved up. A replay that's running goes on.
 - Every yard is open from the start, and the list begins at the first that hasn't been finished.
 - A score is saved as soon as its yard is finished. If that fails, the game says so and goes on. It
   tries again on quitting, and exits with 1 if that fails too.

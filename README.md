@@ -25,7 +25,8 @@ fewest that can do it. There are twelve yards, with pars from 2 to 11.
     stet build
     tmp/main
 
-It needs a UTF-8 terminal of at least 80 by 22, and the yard grows to fill a larger one.
+It needs a UTF-8 terminal of at least 80 by 22, and the yard grows to fill a larger one. A smaller one
+shows a notice, and takes only `q` and Ctrl-C.
 
 | Key | What it does |
 |-|-|
@@ -69,6 +70,7 @@ Best scores are kept in `freight-yard/scores.json`, under `$XDG_STATE_HOME` or `
 *Attempts*
 - Leaving or opening a yard loses no unfinished attempt, and each comes back as it was left. No key
   changes the attempt at any yard but the open one.
+- While the screen's size is given as under 80 by 22, no key changes an attempt or a score.
 
 *Scores*
 - After any key, a finished yard's best is the lower of that game's count and its earlier best, and
@@ -87,6 +89,9 @@ Best scores are kept in `freight-yard/scores.json`, under `$XDG_STATE_HOME` or `
   all twelve with the solver's.
 - That each key makes the right move, and that the screens print the proved numbers and put reasons
   and hints into the right words. Generated sessions are compared with a logbook of the moves.
+- That the list says "in play" on the right rows.
+- That keys go by the terminal's latest size, and that while it's too small, `q` and Ctrl-C quit and
+  no other key has any effect, then or later.
 - That the picture shows every car, with the train in order on the track that's set. Each frame of
   a move is read back from its characters. As a train departs, just its order and the spares are.
 - That every yard fits the terminal, with the right order above it.
@@ -98,7 +103,7 @@ Best scores are kept in `freight-yard/scores.json`, under `$XDG_STATE_HOME` or `
 
 | In src/ | What it has |
 |-|-|
-| yard, rulebook, game | The moves, the same rules as the claims state them, and undo |
+| yard, rulebook, game | The moves, the same rules as the claims state them, restart and undo |
 | solver | Par, hints and routes |
 | lower_bound, upper_bound, hint_proof | The proofs that par can't be beaten, that it can be matched, and that the hints get there |
 | levels | The twelve yards |

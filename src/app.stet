@@ -138,7 +138,7 @@ pub spec fn App.attempt(self, level: Level) -> Game? {
 }
 
 // No attempt has been lost, changed or made up.
-spec fn App.has_same_attempts(self, before: App) -> Bool {
+pub spec fn App.has_same_attempts(self, before: App) -> Bool {
   every level: Level { @attempt(level) == before.attempt(level) }
 }
 

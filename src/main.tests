@@ -26,6 +26,16 @@ test "Ctrl-C isn't a success" {
   expect main() == 130
 }
 
+test "in a terminal that's too small, q and Ctrl-C quit as usual" {
+  run_as_written()
+  (key, exit_code) = each(("q", 0), ("\x03", 130))
+  Terminal.after(1s, 80, 21)
+  Stdin.after(2s, "\r")
+  Stdin.after(3s, key)
+  expect main() == u8(exit_code) and Terminal.mode is :normal
+  expect Stdout.out.contains("q quits") and not Stdout.out.contains("Departing train")
+}
+
 test "the terminal is put back after SIGTERM" {
   run_as_written()  // If the signal were lost, the program would rightly keep running.
   Signals.after(1s, :term)

@@ -26,14 +26,35 @@ pub fn show(edit app: App) {
     }
   }
 
+  ui.with_size((columns, rows) => show_at_size(edit app, columns, rows))
+}
+
+// One test of the size decides both what's drawn and what the keys do, so they can't disagree.
+fn show_at_size(edit app: App, columns: Size, rows: Size) {
+  // While the terminal is too small, nothing changes a yard or a score.
+  claim if columns < 80 or rows < 22 {
+    identical(app.scores, old app.scores)
+      and app.play?.game == (old app).play?.game
+      and app.has_same_attempts(old app)
+  }
+
+  has_room = columns >= min_columns and rows >= min_rows
   ui.intercept_keys(event => {
-    :key(key, :plain) = event else return false
-    handle_key(edit app, if key is :char(letter) { :char(letter.lower_ascii()) } else { key })
+    :key(typed, mods) = event else return false
+    key = if typed is :char(letter) { :char(letter.lower_ascii()) } else { typed }
+
+    // The library quits at Ctrl-C, if that's passed on.
+    if mods != :plain { return not has_room and (key, mods) != (:char('c'), :ctrl) }
+    if key == :char('q') { ui.quit() } else if has_room { handle_key(edit app, key) }
+
     true
   })
 
   if not app.shows_help and edit app.play is some(play) { run_timers(edit play) }
-  ui.canvas((edit frame) => draw(edit frame, app))
+  ui.canvas((edit frame) => {
+    paint.fill(edit frame, 0, frame.rows, paint.plain)
+    if has_room { draw(edit frame, app) } else { draw_too_small(edit frame) }
+  })
 }
 
 // A timer only runs while something is moving, so an idle screen takes no work.
@@ -67,7 +88,6 @@ fn pass_to_screen(edit app: App, key: Key) {
     app.play is some(after) and after.game == before.game
   }
 
-  if key == :char('q') { return ui.quit() }
   if app.shows_help or key == :char('?') {
     app.shows_help = not app.shows_help
     return
@@ -82,14 +102,13 @@ fn pass_to_screen(edit app: App, key: Key) {
   }
 }
 
-fn draw(edit frame: Frame, app: App) {
-  paint.fill(edit frame, 0, frame.rows, paint.plain)
-  if frame.columns < min_columns or frame.rows < min_rows {
-    paint.centered(edit frame, frame.rows / 2 - 1, "Enlarge the terminal", paint.plain)
-    paint.centered(edit frame, frame.rows / 2, "to {min_columns} by {min_rows}.", paint.plain)
-    return
-  }
+fn draw_too_small(edit frame: Frame) {
+  middle = frame.rows / 2
+  paint.centered(edit frame, middle - 1, "Enlarge the terminal", paint.plain)
+  paint.centered(edit frame, middle, "to {min_columns} by {min_rows}. q quits.", paint.plain)
+}
 
+fn draw(edit frame: Frame, app: App) {
   if app.shows_help {
     help_screen.draw(edit frame)
   } else if app.play is some(play) {

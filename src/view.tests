@@ -346,8 +346,9 @@ test "no keys or sizes break the screen, or spoil a best score" (
   rows: u8,
 ) {
   keys = "\r1234>>><<<cccuuu^_zhrsny? ".char_list()
-  var player = Player.new(columns, rows % 64)
+  var player = Player.new()
   player.press("\r" + at_par)
+  player.resize(columns, rows % 64)
   for choice in choices.first_items(60) { player.press("{keys[choice % keys.size]}") }
   expect player.app.scores.best("Primrose Halt") == 2
 }
@@ -390,6 +391,24 @@ test "on any screen, keys in a terminal that's too small might as well not have 
   expect player.app.scores == untouched.app.scores and player.app.saving == untouched.app.saving
   expect player.app.play?.game == untouched.app.play?.game and not player.session.has_quit()
   expect player.press("z") == untouched.press("z")
+}
+
+test "q quits from every screen, however small the terminal is" {
+  var player = Player.new()
+  player.press(each(Screen.all).keys)
+  (columns, rows) = each((80, 22), (79, 22), (20, 1), (0, 0))
+  expect player.resize(columns, rows).contains("q quit") == (rows > 0)
+  player.press(each("q", "Q"))
+  expect player.session.has_quit()
+}
+
+test "a key that comes with a resize goes by the new size" {
+  var player = Player.new()
+  player.press("\r>")
+  player.session.resize((60, 15))
+  player.press("c")
+  player.session.resize((80, 22))
+  expect player.press("<").contains("Pulled out onto the lead with no cars.")
 }
 
 // The first three yards are quick to solve, and differ in par and in their number of sidings.
