@@ -5,6 +5,7 @@ None.
 
 ## Rules that must always hold
 1. Par is the fewest couplings that can finish the yard. I can always match it, and never beat it.
+   That goes for the par of a fresh yard too, on any screen.
 2. If I follow the hints, I finish with the fewest couplings that are still possible from where my
    cars stand.
 3. Cars never pass through each other, vanish or appear, in the yard or on the screen.
@@ -13,8 +14,11 @@ None.
 6. Undo is free: it puts back the cars and the count exactly as they were, across restarts and
    visits to other yards.
 7. My best score for a yard is kept, and is only ever replaced by a better one.
-8. Nothing that I do in one yard changes my attempt at another.
+8. Nothing that I do in one yard, fresh or not, changes my attempt or my best at another.
 9. While the terminal is too small, no key changes a yard or a score.
+10. A grade and a number always give the same yard, in any run and on any machine, whatever I've
+    played before.
+11. Wherever I've got to in a yard, I can still finish it.
 
 ## Other rules
 - One press of the couple key hooks on every car that's standing in that siding, and counts one.
@@ -34,12 +38,28 @@ None.
   stands.
 - Taking back the restart of a finished yard shows that finish again: the train leaves, and the
   result is under "Took back the restart.", unless a warning about the scores needs that row.
-- A yard that's unfinished and has something to undo is "in play", and the list says so. Each is
-  kept until the program quits, and reopens as it was left, from the list or by going on to the
-  next. A yard that's left finished opens at its start, with nothing to undo.
+- A yard that's unfinished and has something to undo is "in play", and the list or the Fresh yards
+  screen says so. Each is kept until the program quits, and reopens as it was left, from there or by
+  going on to the next. A yard that's left finished opens at its start, with nothing to undo.
 - While the terminal is too small, `q` and Ctrl-C quit, and the notice says that `q` does. Every other
   key is ignored, even Ctrl-Z, and isn't saved up. A replay that's running goes on.
 - Every yard is open from the start, and the list begins at the first that hasn't been finished.
+- A fresh yard has two to four sidings, starts with the engine alone on the lead, and fits 80 by 22.
+  Its departing train ends with its only van.
+- No two yards have the same tracks, standing cars and order, and any ten numbers in a row have at
+  least three different sets of tracks.
+- A fresh yard opens within two seconds. With fifty Hard yards in play, the game takes under 250 MB.
+- A fresh yard plays by all the rules of the twelve, and has its own best, under a name like
+  "Medium 42". The list's "of 12 at par" counts only the twelve.
+- The Fresh yards screen starts on Easy, with each grade at its lowest number that has no best, or 1
+  if all have one. After that only the player moves them, by the keys there or by going on to the
+  next yard. Going on from 999 leads back to that screen, at 999.
+- There, a leading 0 or a fourth digit changes nothing, and says "Numbers go from 1 to 999." until
+  the next key. Backspace takes back a typed digit, and with none left the earlier number returns.
+  Any other key ends the typing and keeps the number, even `?` or a key with Ctrl. Backspace then
+  does nothing.
+- A grade's numbers in play are listed lowest first. If they don't all fit, "…" follows the last
+  whole number that does.
 - A score is saved as soon as its yard is finished. If that fails, the game says so and goes on. It
   tries again on quitting, and exits with 1 if that fails too.
 - Scores that another copy of the game has saved, or that were put back in the file, show after
@@ -47,5 +67,6 @@ None.
 - A score file that can't be read is reported, and is never overwritten.
 - A score file that links outside its folder is refused, with a warning, so scores are neither read
   nor saved. Linking the whole folder works.
-- A warning about the scores gives the reason and then the place. If it still stands on quitting,
-  it's printed in full. A file that couldn't be read doesn't by itself change the exit code.
+- A warning about the scores shows on the list, on the Fresh yards screen and after a finish. It gives
+  the reason and then the place. If it still stands on quitting, it's printed in full. A file that
+  couldn't be read doesn't by itself change the exit code.
