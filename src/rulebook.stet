@@ -111,6 +111,11 @@ pub spec fn is_fewest(layout: Layout, from: Position, count: Int) -> Bool {
     }
 }
 
+// The engine is alone on the lead, and this is the fewest couplings that finish from there.
+pub spec fn Yard.has_par(self, par: Int) -> Bool {
+  @cars.train.size == 0 and not @is_pushed_in and is_fewest(@layout, @position(), par)
+}
+
 pub proof fn reaches_itself(start: Yard) {
   claim reaches(start, start)
 

@@ -109,6 +109,25 @@ pub fn Solution.fewest_couplings(self, yard: Yard) -> Size {
   count
 }
 
+// Returns the arrangements in the table that would start a yard with this par.
+pub fn Solution.starts_with_par(self, par: Size) -> List<Yard> {
+  require par > 0
+  claim every start in result { start.layout == @start.layout and start.has_par(par) }
+
+  var starts = List<Yard>()
+  for at in 0..@efforts.size {
+    invariant every start in starts { start.layout == @start.layout and start.has_par(par) }
+
+    cars = @arrangements.key_at(at)
+    if not cars.train.is_empty() or @efforts[at].couplings != par { continue }
+    start = Yard.of(copy @start.layout, cars.sidings) else panic("no trip overfills a siding")
+    proof table_is_fewest(start.layout, @arrangements.keys(), @efforts, start.position(), at)
+    starts.push(start)
+  }
+
+  starts
+}
+
 // Returns the first step toward the best finish, or none if the yard is finished.
 pub fn Solution.hint(self, yard: Yard) -> Hint? {
   require yard.layout == @start.layout

@@ -160,3 +160,15 @@ test "the hints never go round in a circle" {
     }
   }
 }
+
+test "the starts with a par are just those that take the player that many couplings" {
+  start = yard_of(2, [2, 2, 1], "BTC", ["CT", "B.", ""])
+  solution = solve(start) else panic("it can be finished")
+  starts = reachable_from(start).filter(yard => {
+    yard.cars.train.is_empty() and yard.route == 0 and not yard.is_pushed_in
+  })
+
+  par = each(2..=4)
+  expected = starts.filter(yard => model_fewest_couplings(yard) == par)
+  expect not expected.is_empty() and Set.of(solution.starts_with_par(par)) == expected
+}

@@ -295,3 +295,17 @@ proof fn bounds_meet(layout: Layout, keys: [Cars], efforts: [Effort], now: Posit
     plan_finishes(layout, keys, efforts, now, [], plan)
   }
 }
+
+// On the lead, an arrangement's own entry in the table is the fewest.
+proof fn table_is_fewest(layout: Layout, keys: [Cars], efforts: [Effort], now: Position, at: Int) {
+  require is_exact(layout, keys, efforts), 0 <= at < keys.size == efforts.size
+  require fits(layout, now), not now.is_pushed_in, now.train != layout.order
+  require keys[at].train == now.train, keys[at].sidings == now.sidings
+  claim is_fewest(layout, now, efforts[at].couplings)
+
+  // The trip that changes nothing leads to that entry.
+  stay = Plan { trip: Trip { siding: now.route, keep: now.train.size }, end: at }
+  prove ends_at(layout, keys, now.train, now.sidings, stay.trip, stay.end)
+  prove stay.distance(efforts, now).couplings == efforts[at].couplings
+  bounds_meet(layout, keys, efforts, now, efforts[at].couplings)
+}
