@@ -1,4 +1,5 @@
 // The yards on offer, from the easiest to the hardest.
+import ./grades { FreshYard }
 import ./yard { Layout, Yard, cars_of }
 
 pub data Level {
@@ -7,6 +8,7 @@ pub data Level {
   start: Yard,
   // The solver's answer, which is kept here so that listing the yards doesn't solve them all.
   par: Size,
+  fresh: FreshYard? = none,  // This is none for the yards on the list.
 }
 
 pub const all: List<Level> = [

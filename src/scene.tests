@@ -1,4 +1,5 @@
 import ./levels
+import ./samples
 import ./solver
 import ./yard { Car, Move }
 
@@ -171,9 +172,9 @@ test "smoke doesn't hide the buffer stop on the next track" {
   }
 }
 
-test "every frame of the solver's route is true, in every yard" {
+test "every frame of the solver's route is true, on every set of tracks" {
   set_time_limit(120s)
-  var yard = levels.all[each(0..levels.all.size)].start
+  var yard = samples.with_tracks(each(0..samples.track_count)).start
   solution = solver.solve(yard) else panic("it can be finished")
   for move in solution.route(yard) {
     yard = yard.after(move)
@@ -183,7 +184,7 @@ test "every frame of the solver's route is true, in every yard" {
 
 test "a departing train leaves from the front, in order, and the spares stay where they are" {
   set_time_limit(120s)
-  start = levels.all[each(0..levels.all.size)].start
+  start = samples.with_tracks(each(0..samples.track_count)).start
   solution = solver.solve(start) else panic("it can be finished")
   yard = start.after_all(solution.route(start))
   for (columns, rows) in [(80, 14), (170, 38)] {
