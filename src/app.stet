@@ -1,18 +1,26 @@
 // The state of the whole program. This module knows nothing about the screen.
+import ./dealer
 import ./game { Game }
+import ./grades { last_number }
 import ./levels { Level }
+import ./picker { Picker }
 import ./play { Play }
 import ./scores { Scores, is_best_of }
 
 // `due` lasts only until main has tried to save.
 pub type Saving = done | due | failed
 
+// The screen that yards are chosen on, and that leaving one goes back to.
+pub type Menu = list | fresh_yards
+
 pub type App {
   pub readonly scores: Scores,
   pub saving: Saving = :done,
   pub score_trouble: Text = "",  // Why the scores couldn't be read or saved.
   pub readonly selected: Size,   // A position in `levels.all`.
-  pub play: Play? = none,        // The selected yard, or none while the list of yards is showing.
+  pub picker: Picker,
+  pub menu: Menu = :list,
+  pub play: Play? = none,  // The yard that's selected on the menu, or none while that's showing.
   pub shows_help: Bool = false,
 
   // The yards that were in play when the player last left them. They're shared, since the state is
@@ -25,14 +33,15 @@ pub type App {
   claim every method except [record_if_finished, merge_scores] { identical(@scores, old @scores) }
 
   // Only leaving a yard touches those that are set aside.
-  claim every method except [show_list, open_next] { identical(@set_aside, old @set_aside) }
+  claim every method except [leave_yard, open_next] { identical(@set_aside, old @set_aside) }
 
 // Selects the first yard that hasn't been finished.
 pub fn App.new(take scores: Scores) -> App {
   claim identical(result.scores, old scores) and result.play is none
 
   selected = levels.all.find_where(level => scores.best(level.name) is none) else 0
-  App { scores, selected }
+  picker = Picker.new(scores)
+  App { scores, selected, picker }
 }
 
 // The list wraps around at each end.
@@ -49,19 +58,29 @@ pub fn App.is_set_aside(self, level: Level) -> Bool {
   @set_aside.has(level)
 }
 
+// The yard that's selected on the menu. If that's a fresh one, this deals it.
+fn App.selected_level(self) -> Level {
+  claim @is_selected(result)
+
+  match @menu {
+    :list => levels.all[@selected]
+    :fresh_yards => dealer.deal(@picker.chosen())
+  }
+}
+
 // Opens the yard as the player left it, if it was set aside, or else at its start.
 pub fn App.open_selected(edit self) {
   proved require @play is none
-  claim @has_same_attempts(old self) and @selected == old @selected
-  claim @play is some(opened) and opened.level == levels.all[@selected]
+  claim @has_same_attempts(old self) and @has_same_selection(old self)
+  claim @play is some(opened) and @is_selected(opened.level)
   claim @is_as_left(old self)
 
-  level = levels.all[@selected]
+  level = @selected_level()
   @play = if @set_aside.get(level) is some(left) { left.value } else { Play.new(level) }
 }
 
-pub fn App.show_list(edit self) {
-  claim @has_same_attempts(old self) and @play is none and @selected == old @selected
+pub fn App.leave_yard(edit self) {
+  claim @has_same_attempts(old self) and @play is none and @has_same_selection(old self)
   claim if old @play is some(left) and left.is_in_play() {
     @set_aside.get(left.level) is some(kept) and identical(kept.value, left)
   }
@@ -74,24 +93,26 @@ pub fn App.show_list(edit self) {
   }
 }
 
-// After the last yard, this goes back to the list.
+// After the last yard of the list or of a grade, this goes back to the menu.
 pub fn App.open_next(edit self) {
   claim @has_same_attempts(old self)
-  claim if @play is some(opened) {
-    opened.level == levels.all[@selected] and @selected == old @selected + 1
-  }
+  claim @menu == old @menu
+  claim if @play is some(opened) { @is_selected(opened.level) and @is_one_on_from(old self) }
 
   claim if (old self).is_on_selected() { @is_as_left(old self) }
 
-  @show_list()
-  if @selected + 1 < levels.all.size {
-    @selected += 1
-    @open_selected()
+  @leave_yard()
+  match @menu {
+    :list if @selected + 1 < levels.all.size => @selected += 1
+    :fresh_yards if @picker.chosen().number < last_number => @picker.step_number(1)
+    else => return
   }
+
+  @open_selected()
 }
 
 pub fn App.record_if_finished(edit self) {
-  claim @has_recorded(old self) and identical(@play, old @play) and @selected == old @selected
+  claim @has_recorded(old self) and identical(@play, old @play) and @has_same_selection(old self)
 
   if @play is some(current) and current.is_finished() {
     if @scores.record(current.level.name, current.game.couplings()) { @saving = :due }
@@ -144,7 +165,28 @@ pub spec fn App.has_same_attempts(self, before: App) -> Bool {
 
 pub spec fn App.is_open(self, level: Level) -> Bool { @play is some(open) and open.level == level }
 
-// The yard that's open is the one that's selected in the list.
+// The yard that's open is the one that's selected on the menu.
 pub spec fn App.is_on_selected(self) -> Bool {
-  if @play is some(current) { levels.all.get(@selected) == current.level }
+  if @play is some(current) { @is_selected(current.level) }
+}
+
+spec fn App.is_selected(self, level: Level) -> Bool {
+  match @menu {
+    :list => levels.all.get(@selected) == level
+    :fresh_yards => dealer.is_dealt_for(level, @picker.chosen())
+  }
+}
+
+spec fn App.has_same_selection(self, before: App) -> Bool {
+  @menu == before.menu and @selected == before.selected and @picker == before.picker
+}
+
+// The next yard is selected, and the selection on the other menu is as it was.
+spec fn App.is_one_on_from(self, before: App) -> Bool {
+  (now, was) = (@picker.chosen(), before.picker.chosen())
+  match @menu {
+    :list => @selected == before.selected + 1 and @picker == before.picker
+    :fresh_yards =>
+      now.grade == was.grade and now.number == was.number + 1 and @selected == before.selected
+  }
 }

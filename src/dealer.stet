@@ -73,14 +73,21 @@ const designs: [[Design; designs_in_grade]; 3] = [
 const freight: [Car; 5] = [:boxcar, :coal, :grain, :logs, :tanker]
 
 pub fn deal(fresh: FreshYard) -> Level uses nothing {
-  claim result.fresh == fresh and result.name == fresh.name() and result.par == fresh.par()
-  claim result.start.has_par(fresh.par())
+  claim is_dealt_for(result, fresh)
 
   // How many lower numbers have this design and this par.
   turn = (fresh.number - 1) / (designs_in_grade * pars_in_grade)
   start = shuffled_starts(fresh)[turn]
   story = "A fresh deal. Make up the train of {start.layout.order.size} cars, with the van last."
   Level { name: fresh.name(), story, start, par: fresh.par(), fresh }
+}
+
+// The level goes by this grade and number, and their par is the true fewest for its cars.
+pub spec fn is_dealt_for(level: Level, fresh: FreshYard) -> Bool {
+  level.fresh == fresh
+    and level.name == fresh.name()
+    and level.par == fresh.par()
+    and level.start.has_par(fresh.par())
 }
 
 fn design_position(fresh: FreshYard) -> Size { (fresh.number - 1) % designs_in_grade }

@@ -20,7 +20,8 @@ const keys = [
   ("z", "Undo a move and its coupling, or take back a restart"),
   ("h", "Show the next move toward the best finish from here"),
   ("r", "Restart the yard"),
-  ("y Esc", "Go to the list of yards"),
+  ("y Esc", "Go to the list of yards, or from a fresh yard, choose another"),
+  ("f", "On the list, choose from the fresh yards, by grade and number"),
 ]
 
 pub fn draw(edit frame: Frame) {

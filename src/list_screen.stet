@@ -14,6 +14,7 @@ pub fn handle_key(edit app: App, key: Key) {
     :up => app.select_by(-1)
     :down => app.select_by(1)
     :enter | :right | :char(' ') => app.open_selected()
+    :char('f') => app.menu = :fresh_yards
     else => {}
   }
 }
@@ -50,6 +51,7 @@ pub fn draw(edit frame: Frame, app: App) {
   paint.key_bar(edit frame, frame.rows - 1, [
     ("↑↓", "choose"),
     ("Enter", "play"),
+    ("f", "fresh yards"),
     ("?", "how to play"),
     ("q", "quit"),
   ])

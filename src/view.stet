@@ -2,6 +2,7 @@
 import extra/term_ui as ui
 import extra/tui { Frame, Key }
 import ./app { App }
+import ./fresh_screen
 import ./help_screen
 import ./levels { Level }
 import ./list_screen
@@ -93,10 +94,14 @@ fn pass_to_screen(edit app: App, key: Key) {
     return
   }
 
-  edit play = app.play else return list_screen.handle_key(edit app, key)
+  edit play = app.play else return match app.menu {
+    :list => list_screen.handle_key(edit app, key)
+    :fresh_yards => fresh_screen.handle_key(edit app, key)
+  }
+
   if play.replay is not none { return replay_screen.handle_key(edit play, key) }
   match key {
-    :char('y') | :escape => app.show_list()
+    :char('y') | :escape => app.leave_yard()
     :char('n') | :enter if play.is_finished() => app.open_next()
     else => yard_screen.handle_key(edit play, key)
   }
@@ -116,7 +121,11 @@ fn draw(edit frame: Frame, app: App) {
     yard_screen.draw(edit frame, play, app.scores.best(play.level.name))
     if play.is_finished() { draw_score_trouble(edit frame, frame.rows - 3, app) }
   } else {
-    list_screen.draw(edit frame, app)
+    match app.menu {
+      :list => list_screen.draw(edit frame, app)
+      :fresh_yards => fresh_screen.draw(edit frame, app)
+    }
+
     draw_score_trouble(edit frame, frame.rows - 2, app)
   }
 }

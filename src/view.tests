@@ -1,4 +1,5 @@
 // A Session runs the view with no terminal.
+import ./grades { Grade }
 import ./levels
 import ./scores { Scores }
 import ./solver
@@ -345,7 +346,7 @@ test "no keys or sizes break the screen, or spoil a best score" (
   columns: u8,
   rows: u8,
 ) {
-  keys = "\r1234>>><<<cccuuu^_zhrsny? ".char_list()
+  keys = "\r1234>>><<<cccuuu^_zhrsnyf? ".char_list()
   var player = Player.new()
   player.press("\r" + at_par)
   player.resize(columns, rows % 64)
@@ -361,6 +362,8 @@ table Screen    | keys: Str {
   finish        | "\r2>cu<1>c"
   paused_replay | "\r2>cu<1>cs >"
   help          | "\r>?"
+  fresh_yards   | "f_>"
+  fresh_yard    | "f\r>"
 }
 
 type Narrow = Size where it < 80
@@ -382,7 +385,7 @@ test "on any screen, keys in a terminal that's too small might as well not have 
     :short(columns, rows) => player.resize(columns, rows)
   }
 
-  keys = "\r\x1b\x7f12><cCu^_zhrsny? ".char_list()
+  keys = "\r\x1b\x7f12><cCu^_zhrsnyf? ".char_list()
   for choice in choices.first_items(10) {
     expect player.press("{keys[choice % keys.size]}") == notice
   }
@@ -588,4 +591,108 @@ test "a wasted coupling follows its yard through a visit to another, a replay, u
   elsewhere: List<Step> = [:go_to(2), :finish, :watch_replay, :go_to(1), :go_to(0), :hint]
   again: List<Step> = [:finish, :watch_replay, :undo, :hint, :restart, :hint, :finish, :go_to(2)]
   play_beside_logbook(wasted + elsewhere + again)
+}
+
+// The lines on the screen that have this text, with single spaces between their words.
+fn lines_with(screen: Str, text: Str) -> List<Text> {
+  screen.lines().filter(line => line.contains(text)).map(line => line.words().list().join(" "))
+}
+
+fn entries(fresh_screen: Str) -> List<Text> { lines_with(fresh_screen, "of 999 at par") }
+
+fn selected_entry(fresh_screen: Str) -> Text { lines_with(fresh_screen, "▶").join("\n") }
+
+fn title(screen: Str) -> Text { screen.lines()[0].words().list().join(" ") }
+
+// Starts the program again, on these scores.
+fn Player.with_scores(take scores: Scores) -> Player {
+  Player { app: App.new(scores), session: ui.Session.new((80, 22)) }
+}
+
+test "the list and the help mention f, and Esc or y comes back from the fresh yards" {
+  var player = Player.new(80, 22)
+  list = player.press("_")
+  expect list.lines()[21].contains("f fresh yards")
+  expect lines_with(player.press("?"), "fresh yards")[0].starts_with("f ")
+
+  fresh = player.press("?f")
+  expect title(fresh) == "Fresh yards" and title(player.press("?")) == "How to play"
+  expect player.press("\x1b") == fresh
+  expect player.press(each("y", "\x1b")) == list
+}
+
+test "a fresh yard has hints, a replay, a next yard and a best of its own" {
+  var player = Player.new(80, 22)
+  expect entries(player.press("f")) == [
+    "▶ Easy 1 Par 3 Best - 0 of 999 at par",
+    "Medium 1 Par 6 Best - 0 of 999 at par",
+    "Hard 1 Par 9 Best - 0 of 999 at par",
+  ]
+
+  expect title(player.press("\r")) == "Easy 1 Couplings 0 Par 3"
+  expect title(player.follow_hints()) == "Easy 1 Couplings 3 Par 3 Best 3"
+  player.press("s")
+  expect title(player.wait(20s)) == "Easy 1: the solver's route Couplings 3 Par 3"
+  expect player.press("").contains("3 couplings: that's par")
+  expect title(player.press("sn")) == "Easy 2 Couplings 0 Par 4"
+  expect selected_entry(player.press("y")) == "▶ Easy 2 Par 4 Best - 1 of 999 at par"
+  expect title(player.press("\x1b")) == "Freight Yard Sorting 0 of 12 at par"
+
+  var again = Player.with_scores(player.app.scores)
+  expect selected_entry(again.press("f")) == "▶ Easy 2 Par 4 Best - 1 of 999 at par"
+  expect selected_entry(again.press("<")) == "▶ Easy 1 Par 3 Best 3 ★ 1 of 999 at par"
+}
+
+test "going on from 999 leads back to the fresh yards, where the numbers wrap around" {
+  var player = Player.new(80, 22)
+  expect title(player.press("f^<\r")) == "Hard 999 Couplings 0 Par 11"
+  expect title(player.follow_hints()) == "Hard 999 Couplings 11 Par 11 Best 11"
+  expect selected_entry(player.press(each("n", "\r")))
+    == "▶ Hard 999 Par 11 Best 11 ★ 1 of 999 at par"
+  expect selected_entry(player.press(">")) == "▶ Hard 1 Par 9 Best - 1 of 999 at par"
+  expect selected_entry(player.press("_")) == "▶ Easy 1 Par 3 Best - 0 of 999 at par"
+}
+
+test "a finish over par has no star, and the twelve keep their own count" {
+  var scores = Scores.new()
+  _ = scores.record("Primrose Halt", 2)
+  var player = Player.with_scores(scores)
+  player.press("f\r")
+  while not player.shows_count(1) { player.press(hinted_key(player.press("h"))) }
+  player.press("uc")
+  expect title(player.follow_hints()) == "Easy 1 Couplings 4 Par 3 Best 4"
+  expect selected_entry(player.press("y")) == "▶ Easy 1 Par 3 Best 4 0 of 999 at par"
+  player.press("\r")
+  expect title(player.follow_hints()) == "Easy 1 Couplings 3 Par 3 Best 3"
+
+  var again = Player.with_scores(player.app.scores)
+  list = again.press("")
+  expect list.contains("1 of 12 at par") and lines_with(list, "★")[0].contains("Primrose Halt")
+  expect selected_entry(again.press("f<")) == "▶ Easy 1 Par 3 Best 3 ★ 1 of 999 at par"
+}
+
+test "each grade starts at its lowest number with no best, or at 1, and stays as it's left" {
+  var scores = Scores.new()
+  for name in ["Easy 1", "Easy 2", "Easy 4"] { _ = scores.record(name, 4) }
+  for fresh in Grade.medium.yards()[..998] + Grade.hard.yards() {
+    _ = scores.record(fresh.name(), fresh.par())
+  }
+
+  var player = Player.with_scores(scores)
+  expect entries(player.press("f")) == [
+    "▶ Easy 3 Par 5 Best - 1 of 999 at par",
+    "Medium 999 Par 8 Best - 998 of 999 at par",
+    "Hard 1 Par 9 Best 9 ★ 999 of 999 at par",
+  ]
+
+  moved = player.press(">>_<")
+  expect player.press("y\r" + at_par + "nyf") == moved
+}
+
+test "a warning about the scores shows on the fresh yards, and after a finish there" {
+  var player = Player.new(80, 22)
+  player.app.score_trouble = "No room."
+  expect player.press("f").lines()[20].trim() == "No room."
+  player.press("\r")
+  expect player.follow_hints().lines()[19].trim() == "No room."
 }
