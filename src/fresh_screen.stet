@@ -10,6 +10,10 @@ const entry_rows = 4
 pub fn handle_key(edit app: App, key: Key) {
   proved require app.play is none
 
+  if key is :char(char) and char.to_digit(10) is some(digit) { return app.picker.type_digit(digit) }
+  if key is :backspace { return app.picker.take_back_digit() }
+
+  app.picker.end_typing()
   match key {
     :up => app.picker.step_grade(-1)
     :down => app.picker.step_grade(1)
@@ -25,9 +29,14 @@ pub fn draw(edit frame: Frame, app: App) {
   paint.title_bar(edit frame, "Fresh yards", "")
   top = (frame.rows - Grade.all.size * entry_rows) / 2
   for at, grade in Grade.all { draw_entry(edit frame, top + at * entry_rows, app, grade) }
+  if app.picker.has_refused_digit {
+    message = "Numbers go from 1 to {last_number}."
+    paint.centered(edit frame, top + Grade.all.size * entry_rows, message, paint.warning)
+  }
+
   paint.key_bar(edit frame, frame.rows - 1, [
     ("↑↓", "grade"),
-    ("←→", "number"),
+    ("←→ 0-9", "number"),
     ("Enter", "play"),
     ("Esc", "back"),
     ("?", "help"),

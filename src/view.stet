@@ -45,7 +45,11 @@ fn show_at_size(edit app: App, columns: Size, rows: Size) {
     key = if typed is :char(letter) { :char(letter.lower_ascii()) } else { typed }
 
     // The library quits at Ctrl-C, if that's passed on.
-    if mods != :plain { return not has_room and (key, mods) != (:char('c'), :ctrl) }
+    if mods != :plain {
+      if has_room { app.picker.end_typing() }
+      return not has_room and (key, mods) != (:char('c'), :ctrl)
+    }
+
     if key == :char('q') { ui.quit() } else if has_room { handle_key(edit app, key) }
 
     true
@@ -90,6 +94,7 @@ fn pass_to_screen(edit app: App, key: Key) {
   }
 
   if app.shows_help or key == :char('?') {
+    app.picker.end_typing()
     app.shows_help = not app.shows_help
     return
   }

@@ -362,7 +362,7 @@ table Screen    | keys: Str {
   finish        | "\r2>cu<1>c"
   paused_replay | "\r2>cu<1>cs >"
   help          | "\r>?"
-  fresh_yards   | "f_>"
+  fresh_yards   | "f_>45"
   fresh_yard    | "f\r>"
 }
 
@@ -695,4 +695,101 @@ test "a warning about the scores shows on the fresh yards, and after a finish th
   expect player.press("f").lines()[20].trim() == "No room."
   player.press("\r")
   expect player.follow_hints().lines()[19].trim() == "No room."
+}
+
+test "a number gives the same yard whether it's typed or reached, at any size" {
+  var typist = Player.new(80, 22), player = Player.new(120, 36)
+  expect title(typist.press("f_42\r")) == "Medium 42 Couplings 0 Par 8"
+  expect title(player.press("f_41\r")) == "Medium 41 Couplings 0 Par 7"
+  _ = player.follow_hints()
+  expect title(player.press("n")) == "Medium 42 Couplings 0 Par 8"
+  expect player.yard() == typist.yard() and player.resize(80, 22) == typist.press("")
+}
+
+const backspace = "\x7f"
+const bad_digit = "Numbers go from 1 to 999."
+
+test "digits type a number, and Backspace takes them back" {
+  var player = Player.new(80, 22)
+  for (keys, entry, is_refused) in [
+    ("f0", "Easy 1 Par 3", true),
+    ("5678", "Easy 567 Par 5", true),
+    (backspace, "Easy 56 Par 4", false),
+    ("\x7f\x7f", "Easy 1 Par 3", false),
+    ("7_^8", "Easy 8 Par 4", false),
+    ("10", "Easy 810 Par 5", false),
+    (">", "Easy 811 Par 3", false),
+  ] {
+    screen = player.press(keys)
+    expect selected_entry(screen).starts_with("▶ {entry} ")
+    expect screen.contains(bad_digit) == is_refused
+  }
+}
+
+test "any other key ends the typing, and keeps the number" {
+  var player = Player.new(80, 22)
+  ctrl_l = "\x0c"
+  screen = player.press("f1234" + each("x", "\t", ctrl_l, "?5", "yf", "\ry", "><"))
+  expect selected_entry(screen).starts_with("▶ Easy 123 ") and not screen.contains(bad_digit)
+  expect player.press(backspace) == screen
+  expect selected_entry(player.press("4")).starts_with("▶ Easy 4 ")
+  expect player.press(backspace) == screen
+}
+
+test "a key that's ignored in a terminal that's too small doesn't end the typing" {
+  var player = Player.new(80, 22)
+  before = player.press("f4")
+  player.resize(60, 15)
+  player.press(each("_5\r", "\x0c", "?"))
+  expect player.resize(80, 22) == before
+  expect selected_entry(player.press("2")).starts_with("▶ Easy 42 ")
+}
+
+type PickerKey = digit(Digit) | backspace | up | down | left | right | other
+type Digit = Size where it <= 9
+
+test "the fresh yards screen agrees with a model that keeps the digits as text" (
+  keys: List<PickerKey>,
+) {
+  set_time_limit(120s)
+  var player = Player.new(80, 22), numbers = [1, 1, 1], selected = 0, digits = "", earlier = 1
+  player.press("f")
+  for key in keys.first_items(30) {
+    var is_refused = false
+    if key is not :digit(_) | :backspace { digits = "" }
+    if digits.is_empty() { earlier = numbers[selected] }
+    screen = player.press(match key {
+      :digit(digit) => "{digit}"
+      :backspace => backspace
+      :up => "^"
+      :down => "_"
+      :left => "<"
+      :right => ">"
+      :other => "c"
+    })
+
+    match key {
+      :digit(digit) => {
+        is_refused = digits.size == 3 or (digits.is_empty() and digit == 0)
+        if not is_refused { digits.add("{digit}") }
+        numbers[selected] = digits.to_int() else earlier
+      }
+      :backspace => {
+        _ = digits.pop()
+        numbers[selected] = digits.to_int() else earlier
+      }
+      :up => selected = (selected + 2) % 3
+      :down => selected = (selected + 1) % 3
+      :left => numbers[selected] = if earlier == 1 { 999 } else { earlier - 1 }
+      :right => numbers[selected] = if earlier == 999 { 1 } else { earlier + 1 }
+      :other => {}
+    }
+
+    expect screen.contains(bad_digit) == is_refused
+    for at, (name, pars) in [("Easy", [5, 3, 4]), ("Medium", [8, 6, 7]), ("Hard", [11, 9, 10])] {
+      mark = if at == selected { "▶ " } else { "" }
+      expect entries(screen)[at]
+        .starts_with("{mark}{name} {numbers[at]} Par {pars[numbers[at] % 3]} ")
+    }
+  }
 }
