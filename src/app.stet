@@ -1,7 +1,7 @@
 // The state of the whole program. This module knows nothing about the screen.
 import ./dealer
 import ./game { Game }
-import ./grades { last_number }
+import ./grades { Grade, Number, last_number }
 import ./levels { Level }
 import ./picker { Picker }
 import ./play { Play }
@@ -56,6 +56,12 @@ pub fn App.is_set_aside(self, level: Level) -> Bool {
   claim if @play is none { result == (@attempt(level) is not none) }
 
   @set_aside.has(level)
+}
+
+// The numbers in a grade at which the player has left an attempt, lowest first.
+pub fn App.numbers_set_aside(self, grade: Grade) -> List<Number> {
+  fresh_yards = @set_aside.filter_map((level, _) => level.fresh)
+  fresh_yards.filter(fresh => fresh.grade == grade).map(fresh => fresh.number).sorted()
 }
 
 // The yard that's selected on the menu. If that's a fresh one, this deals it.

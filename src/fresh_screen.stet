@@ -1,7 +1,7 @@
 // The screen on which the player chooses a fresh yard, by its grade and its number.
 import extra/tui { Frame, Key, Style }
 import ./app { App }
-import ./grades { FreshYard, Grade, last_number }
+import ./grades { FreshYard, Grade, Number, last_number }
 import ./paint
 
 const entry_width = 74
@@ -57,6 +57,26 @@ fn draw_entry(edit frame: Frame, row: Int, app: App, grade: Grade) {
   style = if is_at_par(app, fresh) { paint.good } else { paint.plain }
   text = left.pad_end(entry_width - tally.size) + tally
   paint.centered(edit frame, row, text, Style { ..style, reverse: is_selected })
+
+  // This starts under the yard's name, and may run on to the edge of a wide terminal.
+  column = (frame.columns - entry_width) / 2 + 4
+  in_play = in_play_text(app.numbers_set_aside(grade), frame.columns - column - 1)
+  frame.put(column, row + 1, in_play, paint.plain)
+}
+
+// A number is never cut in two, since what was left would read as another.
+fn in_play_text(numbers: [Number], width: Int) -> Text {
+  if numbers.is_empty() { return "None in play" }
+  whole = "In play: " + numbers.map(number => "{number}").join(", ")
+  if whole.size <= width { return whole }
+  whole.first_bytes(width - 1).cut_last(' ').0 + " …"
 }
 
 fn is_at_par(app: App, fresh: FreshYard) -> Bool { app.scores.best(fresh.name()) == fresh.par() }
+
+test in_play_text {
+  [1, 20, 300], 19 => "In play: 1, 20, 300"
+  [1, 20, 300], 18 => "In play: 1, 20, …"
+  [1, 20, 300], 17 => "In play: 1, 20, …"
+  [1, 20, 300], 16 => "In play: 1, …"
+}

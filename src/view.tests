@@ -793,3 +793,53 @@ test "the fresh yards screen agrees with a model that keeps the digits as text" 
     }
   }
 }
+
+fn numbers_in_play(fresh_screen: Str) -> List<Text> { lines_with(fresh_screen, "n play") }
+
+test "fresh yards are kept in play apart from each other, and from the twelve" {
+  var player = Player.new(80, 22)
+  player.press("\r2>cy")
+  expect numbers_in_play(player.press("f7\r>ry1\r>y"))
+    == ["In play: 1, 7", "None in play", "None in play"]
+
+  expect title(player.press("7\r")) == "Easy 7 Couplings 0 Par 3"
+  expect player.app.play?.level.start == player.yard()
+  expect player.press("z").contains("Took back the restart.")
+  expect yards_in_play(player.press("yy")) == ["Primrose Halt"]
+  expect title(player.press("\r")) == "Primrose Halt Couplings 1 Par 2"
+}
+
+test "a fresh yard is in play until it's finished or undone, and going on brings it back" {
+  var player = Player.new(80, 22)
+  expect numbers_in_play(player.press("f2\r>y<\r>\x1b_2\r2y^"))
+    == ["In play: 1, 2", "In play: 2", "None in play"]
+
+  player.press("\r")
+  _ = player.follow_hints()
+  expect title(player.press("n")) == "Easy 2 Couplings 0 Par 4" and player.has_train(1, "")
+  expect numbers_in_play(player.press("zy")) == ["None in play", "In play: 2", "None in play"]
+}
+
+test "fifty Hard yards can be in play, and as many are listed as fit" {
+  set_time_limit(120s)
+  var player = Player.new(80, 22), starts = List<Yard>()
+  player.press("f^")
+  for number in 1..=50 {
+    expect title(player.press("\r")) == "Hard {number} Couplings 0 Par {[11, 9, 10][number % 3]}"
+    starts.push(player.yard())
+    player.press(">y>")
+  }
+
+  expect numbers_in_play(player.press(""))[2]
+    == "In play: 1, 2, 3, 4, 5, 6, 7, 8, 9, 10, 11, 12, 13, 14, 15, 16, 17, …"
+  expect numbers_in_play(player.resize(340, 22))[2].ends_with(" 49, 50")
+
+  player.resize(80, 22)
+  for at, start in starts {
+    player.press("{at + 1}\r")
+    expect player.has_train(1, "")
+    player.press("z")
+    expect player.yard() == start
+    player.press("y")
+  }
+}
