@@ -3,8 +3,11 @@ import extra/tui
 import server/scenarios {
   HostProcess, becomes_true, power_loss, read_file, set_disk_fault, start_command, write_file,
 }
+import ./dealer
+import ./grades { FreshYard, Grade }
 import ./levels
 import ./main as program
+import ./solver
 
 const saved_at = "state/freight-yard/scores.json"
 
@@ -272,5 +275,69 @@ test "whatever goes wrong and wherever the scores are, the player is told why an
     expect screen(game).contains(fault.reason)
     expect quit(game) == 1 and parting_words(game).contains(fault.reason)
     expect parting_words(game).contains(if files.is_empty() { folder } else { file })
+  })
+}
+
+// The keys that the hints name, from the start of a grade's first yard to its finish.
+fn hinted_keys(grade: Grade) -> Text {
+  start = dealer.deal(FreshYard { grade, number: 1 }).start
+  solution = solver.solve(start) else panic("it can be finished")
+  keys = solution.route(start).map(move => match move {
+    :throw_switches(siding) => "{siding + 1}"
+    :push_in => "\x1b[C"
+    :couple => "c"
+    :uncouple => "u"
+    :pull_out => "\x1b[D"
+  })
+
+  keys.join("")
+}
+
+fn fresh_entries(game: HostProcess) -> List<Text> {
+  shown = screen(game)
+  rows = shown.lines().filter(line => line.contains("of 999 at par"))
+  rows.map(row => row.words().list().join(" "))
+}
+
+test "a fresh yard's best is saved beside the scores from before there were any" with scenarios {
+  on_machine([(saved_at, `{"best_by_yard":{"Primrose Halt":2}}`)], () => {
+    game = start_game()
+    press(game, "f\r" + hinted_keys(:easy), "Best 3")
+    expect quit(game) == 0 and saved_best("Easy 1") == 3 and saved_best("Primrose Halt") == 2
+
+    again = start_game()
+    press(again, "", "1 of 12 at par")
+    press(again, "f", "▶ Easy 2 ")
+    press(again, "\x1b[D", "▶ Easy 1 ")
+    expect fresh_entries(again)[0] == "▶ Easy 1 Par 3 Best 3 ★ 1 of 999 at par"
+  })
+}
+
+test "two copies that finish fresh yards at once keep both, and a third starts after them"
+    with scenarios {
+  set_time_limit(120s)
+  on_machine(() => {
+    (first, second) = (start_game(), start_game())
+    first.type_text("f\r" + hinted_keys(:easy))
+    second.type_text("f\x1b[B\r" + hinted_keys(:medium))
+    expect quit(first) == 0 and quit(second) == 0
+
+    third = start_game()
+    press(third, "f", "Hard 1 ")
+    expect fresh_entries(third) == [
+      "▶ Easy 2 Par 4 Best - 1 of 999 at par",
+      "Medium 2 Par 7 Best - 1 of 999 at par",
+      "Hard 1 Par 9 Best - 0 of 999 at par",
+    ]
+  })
+}
+
+test "scores that a save brings in show on the fresh yards, but move no number" with scenarios {
+  set_time_limit(120s)
+  on_machine(() => {
+    game = start_game()
+    write_file(saved_at, `{"best_by_yard":{"Medium 1":6}}`)
+    press(game, in_two + "yf", "Hard 1 ")
+    expect fresh_entries(game)[1] == "Medium 1 Par 6 Best 6 ★ 1 of 999 at par"
   })
 }
