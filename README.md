@@ -2,7 +2,8 @@
 
 A shunting puzzle for the terminal. With one engine, a short lead and a few dead-end sidings, couple
 up the departing train in the order that's shown. Every coupling counts against par, which is the
-fewest that can do it. There are twelve yards, with pars from 2 to 11.
+fewest that can do it. There are twelve yards, with pars from 2 to 11, and then 999 fresh yards in
+each of three grades.
 
 ```
                                                        ▄▄█▄▄
@@ -37,12 +38,30 @@ shows a notice, and takes only `q` and Ctrl-C.
 | `z`, `r` | Undo, and restart. Undo takes back a restart too |
 | `h` | Show the next move toward the best finish from here |
 | `s`, `n` | After a finish, watch the solver's route, or go to the next yard |
-| `y`, `?`, `q` | List the yards, show the rules, and quit |
+| `y`, `?`, `q` | Go back to choose a yard, show the rules, and quit |
 
 To make par in the first yard, press `Enter` to open it, and then `2` `→` `c` `u` `←` `1` `→` `c`.
 
 A yard that you leave unfinished is listed as "in play", and is there as you left it until you quit.
 Best scores are kept in `freight-yard/scores.json`, under `$XDG_STATE_HOME` or `~/.local/state`.
+
+### Fresh yards
+
+Press `f` on the list of yards. A grade and a number, such as "Medium 42", give the same yard on any
+machine, so you can come back to it or give it to a friend. Easy has pars 3 to 5, Medium 6 to 8 and
+Hard 9 to 11, and par goes round with the number.
+
+| Key | What it does |
+|-|-|
+| `↑` `↓` | Choose the grade |
+| `←` `→` | Step its number by one |
+| `0` to `9`, `Backspace` | Type a number from 1 to 999, and take back a digit |
+| `Enter` | Open the yard |
+| `Esc`, `y` | Go back to the list |
+
+So `f` `↓` `4` `2` `Enter` opens Medium 42. It plays like the twelve, and has its own best score. `n`
+goes on to the next number after a finish, and `y` comes back to this screen, which shows how many
+of each grade you've finished at par, and which are in play.
 
 ## How sure it is
 
@@ -65,7 +84,9 @@ Best scores are kept in `freight-yard/scores.json`, under `$XDG_STATE_HOME` or `
   the fewest that can finish from there.
 - The replay follows a route that finishes the open yard at par, and leaves the player's game alone.
 - All of that holds through undo, restart and replay. The yard that opens is the one that's
-  selected.
+  selected on the list, or has the grade and number that are selected on the Fresh yards screen.
+- A fresh yard starts with the engine alone on the lead, and the par that goes with its number can
+  be matched and can't be beaten.
 
 *Attempts*
 - Leaving or opening a yard loses no unfinished attempt, and each comes back as it was left. No key
@@ -87,9 +108,14 @@ Best scores are kept in `freight-yard/scores.json`, under `$XDG_STATE_HOME` or `
 **Only tested:**
 - That the solver settles each of the twelve yards. The list shows a stored par, and a test compares
   all twelve with the solver's.
+- That every grade and number can be dealt, and gives the yard that it always has. A test deals all
+  2,997, and checks that they differ from each other and from the twelve, and keep to their limits.
+- That no two yards share a name. Scores go by name, so that's what keeps their bests apart.
+- That fresh yards open within two seconds, and that Hard 1 to 50 in play take under 250 MB.
+- That the Fresh yards screen has the right numbers, pars, bests and counts, and takes typing rightly.
 - That each key makes the right move, and that the screens print the proved numbers and put reasons
   and hints into the right words. Generated sessions are compared with a logbook of the moves.
-- That the list says "in play" on the right rows.
+- That the list says "in play" on the right rows, and the Fresh yards screen of the right numbers.
 - That keys go by the terminal's latest size, and that while it's too small, `q` and Ctrl-C quit and
   no other key has any effect, then or later.
 - That the picture shows every car, with the train in order on the track that's set. Each frame of
@@ -107,7 +133,8 @@ Best scores are kept in `freight-yard/scores.json`, under `$XDG_STATE_HOME` or `
 | solver | Par, hints and routes |
 | lower_bound, upper_bound, hint_proof | The proofs that par can't be beaten, that it can be matched, and that the hints get there |
 | levels | The twelve yards |
-| app, play, replay, motion, scores | The state of the program |
+| grades, dealer | The fresh yards: their names and pars, and their tracks and cars |
+| app, picker, play, replay, motion, scores | The state of the program |
 | view, \*_screen, words | The keys, the screens and the messages |
 | scene, track_plan, rolling_stock, scenery, paint | The pictures |
 | clearance | The proof that a train keeps clear of the other sidings |
