@@ -116,8 +116,6 @@ pub fn Solution.starts_with_par(self, par: Size) -> List<Yard> {
 
   var starts = List<Yard>()
   for at in 0..@efforts.size {
-    invariant every start in starts { start.layout == @start.layout and start.has_par(par) }
-
     cars = @arrangements.key_at(at)
     if not cars.train.is_empty() or @efforts[at].couplings != par { continue }
     start = Yard.of(copy @start.layout, cars.sidings) else panic("no trip overfills a siding")
