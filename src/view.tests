@@ -843,3 +843,13 @@ test "fifty Hard yards can be in play, and as many are listed as fit" {
     player.press("y")
   }
 }
+
+test "the fresh yards screen takes no keys in a terminal that's too small" {
+  var scores = Scores.new()
+  expect scores.record("Easy 1", 3) and scores.record("Medium 1", 6)
+  var player = Player.with_scores(scores)
+  before = player.press("f")
+  player.resize(60, 15)
+  player.press("_5\r")
+  expect player.resize(80, 22) == before
+}
