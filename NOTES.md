@@ -19,6 +19,9 @@ None.
 10. A grade and a number always give the same yard, in any run and on any machine, whatever I've
     played before.
 11. Wherever I've got to in a yard, I can still finish it.
+12. A run to another siding never changes my count of couplings, the cars in my train, or the cars
+    that stand in any siding.
+13. One undo takes back exactly one run, even after I've visited another yard or taken back a restart.
 
 ## Other rules
 - One press of the couple key hooks on every car that's standing in that siding, and counts one.
@@ -30,7 +33,12 @@ None.
 - A yard is finished the moment that the engine has the ordered cars and no others, even in a
   siding. Spares can be left anywhere.
 - Cars of one kind are interchangeable, and so are all the spares.
-- Cars can't be left on the lead, and the switches can only be thrown while the train is on it.
+- Cars can't be left on the lead, and `↑` and `↓` only throw the switches while the train is on it.
+- While the train is in a siding, another siding's number runs it there, and it ends pushed in. Only
+  the push in is shown. The number of its own siding is refused as `→` is there.
+- A run goes by way of the lead, so by rule 4 a train that's longer than the lead is refused, as `←`
+  is. A finish, a number with no siding and the train's own siding each give their reason first.
+- A run is one step for undo. Hints and the replay never use one.
 - After a finish, moves are refused, but undo still works, and the score stands.
 - A restart is one step for undo, which takes back the moves since it, then the restart, and then
   the moves before it. With no move standing since the start or the last restart, `r` adds no step.
