@@ -1,6 +1,6 @@
 import ./yard { Layout, Refusal, cars_of }
 
-type Action = make(Move) | throw_to(Siding) | undo | restart
+type Action = make(Move) | throw_to(Siding) | run_to(Siding) | undo | restart
 type Siding = Size where it < 3
 
 fn new_game() -> Game {
@@ -31,6 +31,7 @@ test "undo puts back the cars and the count, however far it goes" (actions: List
     move = match action {
       :make(move) => move
       :throw_to(siding) => Move.throw_switches(siding)
+      :run_to(siding) => Move.run_to(siding)
       :undo => {
         _ = game.undo()
         expect game == (earlier.pop() else new_game())

@@ -26,7 +26,7 @@ pub fn Motion.departing() -> Motion { Motion { run: :departing } }
 pub fn Motion.after(move: Move, yard: Yard) -> Motion {
   if yard.is_finished() { return Motion.departing() }
   match move {
-    :push_in => Motion { run: :pushing }
+    :push_in | :run_to(_) => Motion { run: :pushing }
     :pull_out => Motion { run: :pulling }
     :throw_switches(_) | :couple | :uncouple => Motion.standing()
   }

@@ -8,7 +8,7 @@ import ./yard { Move, Moves, Refusal, finishes, is_fewest, is_true_of, played, p
 
 pub type Notice =
   | story
-  | moved(Move)
+  | moved(Move, from: Size)  // The switches were set for `from` before the move.
   | refused(Refusal)
   | undone(Step)
   | nothing_to_undo
@@ -78,12 +78,13 @@ pub fn Play.is_in_play(self) -> Bool {
 pub fn Play.make(edit self, move: Move) {
   claim @has_tried(move, old @game)
 
+  from = @game.yard.route
   @game.play(move) catch reason {
     @notice = :refused(reason)
     return
   }
 
-  @notice = :moved(move)
+  @notice = :moved(move, from)
   @motion = Motion.after(move, @game.yard)
 }
 
@@ -92,7 +93,7 @@ spec fn Play.has_tried(self, move: Move, before: Game) -> Bool {
   if before.yard.refusal(move) is some(reason) {
     @notice == :refused(reason) and @game == before
   } else {
-    @notice == :moved(move) and @game.moves == before.moves + [move]
+    @notice == :moved(move, before.yard.route) and @game.moves == before.moves + [move]
   }
 }
 

@@ -26,7 +26,8 @@ pub fn draw(edit frame: Frame, play: Play, replay: Replay) {
   caption = if game.yard.is_finished() {
     words.verdict(game.couplings(), play.par)
   } else if game.moves.last() is some(move) {
-    words.moved(move, game.yard)
+    before = game.start.after_all(game.moves[..game.moves.size - 1])
+    words.moved(move, before.route, game.yard)
   } else {
     "This is how the yard started."
   }

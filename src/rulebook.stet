@@ -29,6 +29,10 @@ pub spec fn is_allowed(layout: Layout, now: Position, move: Move) -> Bool {
     :uncouple =>
       now.is_pushed_in and now.train.size > 0 and standing < layout.siding_rooms[now.route]
     :pull_out => now.is_pushed_in and now.train.size <= layout.lead_room
+    :run_to(siding) => now.is_pushed_in
+      and now.train.size <= layout.lead_room
+      and siding < now.sidings.size
+      and siding != now.route
   }
 }
 
@@ -50,15 +54,16 @@ pub spec fn is_true_of(reason: Refusal, layout: Layout, now: Position) -> Bool {
 }
 
 // A reason has to be about the move that was tried, as well as true.
-pub spec fn stands_in_the_way(reason: Refusal, move: Move, siding_count: Int) -> Bool {
+pub spec fn stands_in_the_way(reason: Refusal, move: Move, now: Position) -> Bool {
   match reason {
     :finished => true
-    :no_such_siding => move is :throw_switches(siding) and siding >= siding_count
+    :no_such_siding =>
+      move is :throw_switches(siding) | :run_to(siding) and siding >= now.sidings.size
     :switches_occupied => move is :throw_switches(_)
-    :already_in_siding => move is :push_in
+    :already_in_siding => move is :push_in or (move is :run_to(siding) and siding == now.route)
     :couple_on_lead | :nothing_to_couple => move is :couple
     :uncouple_on_lead | :nothing_to_uncouple | :siding_full => move is :uncouple
-    :already_on_lead | :lead_too_short => move is :pull_out
+    :already_on_lead | :lead_too_short => move is :pull_out | :run_to(_)
   }
 }
 
@@ -66,7 +71,7 @@ pub spec fn moved(layout: Layout, now: Position, move: Move) -> Position {
   if not is_allowed(layout, now, move) { return now }
   standing = now.sidings[now.route]
   match move {
-    :throw_switches(siding) => Position { ..now, route: siding }
+    :throw_switches(siding) | :run_to(siding) => Position { ..now, route: siding }
     :push_in => Position { ..now, is_pushed_in: true }
     :couple => Position {
       ..now,

@@ -163,6 +163,19 @@ test "every frame shows each car in its order and on its track" (
   }
 }
 
+test "every frame of a run is true, on every set of tracks" {
+  set_time_limit(120s)
+  start = samples.with_tracks(each(0..samples.track_count)).start
+  fullest = start.cars.sidings.find_max_by(cars => cars.size) else panic("a yard has sidings")
+  var yard = start.after_all([:throw_switches(fullest), :push_in, :couple])
+  while yard.refusal(:pull_out) == :lead_too_short { yard = yard.after(:uncouple) }
+  for siding in 0..yard.cars.sidings.size {
+    if siding != fullest {
+      expect_true_frames(yard.after(:run_to(siding)), :run_to(siding), 80, 15)
+    }
+  }
+}
+
 test "smoke doesn't hide the buffer stop on the next track" {
   yard = levels.all[9].start.after_all([:throw_switches(2), :push_in, :pull_out])
   var motion = Motion.after(:pull_out, yard)

@@ -288,6 +288,7 @@ fn hinted_keys(grade: Grade) -> Text {
     :couple => "c"
     :uncouple => "u"
     :pull_out => "\x1b[D"
+    :run_to(_) => panic("hints go by single moves")
   })
 
   keys.join("")

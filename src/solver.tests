@@ -9,7 +9,10 @@ fn par_of(start: Yard) -> Size? { (try solve(start)).fewest_couplings(start) }
 
 fn all_moves(yard: Yard) -> List<Move> {
   var moves: List<Move> = [:push_in, :couple, :uncouple, :pull_out]
-  for siding in 0..yard.cars.sidings.size { moves.push(:throw_switches(siding)) }
+  for siding in 0..yard.cars.sidings.size {
+    moves.extend([:throw_switches(siding), :run_to(siding)])
+  }
+
   moves
 }
 

@@ -87,7 +87,7 @@ spec fn distance(now: Position, trip: Trip, rest: Effort) -> Distance {
       :pull_out => 3
       :throw_switches(_) => 2
       :push_in => 1
-      :couple | :uncouple => 0
+      :couple | :uncouple | :run_to(_) => 0
     },
   }
 }

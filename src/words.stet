@@ -7,8 +7,8 @@ pub fn cars(count: Int) -> Text { count.with_noun("car", "cars") }
 
 pub fn couplings(count: Int) -> Text { count.with_noun("coupling", "couplings") }
 
-// `yard` is the yard after the move.
-pub fn moved(move: Move, yard: Yard) -> Text {
+// `yard` is the yard after the move, and `from` is where the switches were set before it.
+pub fn moved(move: Move, from: Size, yard: Yard) -> Text {
   siding = yard.route + 1
   train = if yard.cars.train.is_empty() { "no cars" } else { cars(yard.cars.train.size) }
   match move {
@@ -17,15 +17,17 @@ pub fn moved(move: Move, yard: Yard) -> Text {
     :couple => "Coupled up. The engine has {train}."
     :uncouple => "Left the {yard.standing()[0].title} in siding {siding}. The engine has {train}."
     :pull_out => "Pulled out onto the lead with {train}."
+    :run_to(_) => "Ran from siding {from + 1} to siding {siding} with {train}."
   }
 }
 
-pub table undone(step: Step) -> Str {
+pub table undone(step: Step) -> Text {
   :made(:throw_switches(_)) => "The switches are back as they were."
   :made(:push_in)           => "Took back the push in."
   :made(:couple)            => "Took back the coupling, so it doesn't count."
   :made(:uncouple)          => "Took back the uncoupling."
   :made(:pull_out)          => "Took back the pull out."
+  :made(:run_to(siding))    => "Took back the run to siding {siding + 1}."
   :restart                  => "Took back the restart."
 }
 
@@ -59,6 +61,7 @@ pub fn hint(next: Hint, yard: Yard) -> Text {
     :couple => "couple (c)"
     :uncouple => "uncouple (u)"
     :pull_out => "pull out (←)"
+    :run_to(_) => panic("hints go by single moves")
   }
 
   gain = next.trip.keep - yard.cars.train.size

@@ -27,7 +27,13 @@ pub data Cars {
   sidings: List<List<Car>>,
 }
 
-pub type Move = throw_switches(siding: Size) | push_in | couple | uncouple | pull_out
+pub type Move =
+  | throw_switches(siding: Size)
+  | push_in
+  | couple
+  | uncouple
+  | pull_out
+  | run_to(siding: Size)  // From one siding into another, by way of the lead.
 
 pub type Refusal =
   | finished
@@ -73,11 +79,11 @@ pub fn Yard.is_finished(self) -> Bool { @cars.train == @layout.order }
 pub fn Yard.refusal(self, move: Move) -> Refusal? {
   claim (result is none) == is_allowed(@layout, @position(), move)
   claim if result is some(reason) { is_true_of(reason, @layout, @position()) }
-  claim if result is some(reason) { stands_in_the_way(reason, move, @cars.sidings.size) }
+  claim if result is some(reason) { stands_in_the_way(reason, move, @position()) }
 
   if @is_finished() { return :finished }
   match move {
-    :throw_switches(siding) if siding >= @cars.sidings.size => :no_such_siding
+    :throw_switches(siding) | :run_to(siding) if siding >= @cars.sidings.size => :no_such_siding
     :throw_switches(_) if @is_pushed_in => :switches_occupied
     :push_in if @is_pushed_in => :already_in_siding
     :couple if not @is_pushed_in => :couple_on_lead
@@ -85,8 +91,9 @@ pub fn Yard.refusal(self, move: Move) -> Refusal? {
     :uncouple if @cars.train.is_empty() => :nothing_to_uncouple
     :uncouple if not @is_pushed_in => :uncouple_on_lead
     :uncouple if @standing().size >= @layout.siding_rooms[@route] => :siding_full
-    :pull_out if not @is_pushed_in => :already_on_lead
-    :pull_out if @cars.train.size > @layout.lead_room => :lead_too_short
+    :pull_out | :run_to(_) if not @is_pushed_in => :already_on_lead
+    :run_to(siding) if siding == @route => :already_in_siding
+    :pull_out | :run_to(_) if @cars.train.size > @layout.lead_room => :lead_too_short
     else => none
   }
 }
@@ -105,7 +112,7 @@ pub fn Yard.after(self, move: Move) -> Yard {
   if @refusal(move) is not none { return self }
   var cars = copy @cars, route = @route, is_pushed_in = @is_pushed_in
   match move {
-    :throw_switches(siding) => route = siding
+    :throw_switches(siding) | :run_to(siding) => route = siding
     :push_in => is_pushed_in = true
     :couple => cars.train.append(replace(edit cars.sidings[route], []))
     :uncouple => {

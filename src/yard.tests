@@ -56,6 +56,23 @@ test "a train that's longer than the lead can't pull out" {
   expect yard.after(:uncouple).refusal(:pull_out) is none
 }
 
+test "a run takes the train into another siding, even a full one, and leaves every car as it was" {
+  loaded = after_all([:throw_switches(1), :push_in, :couple])
+  siding = each(0, 2)
+  yard = loaded.after(:run_to(siding))
+  expect yard.route == siding and yard.is_pushed_in and yard.cars == loaded.cars
+}
+
+test "a run needs another siding to go to, and then room on the lead" {
+  expect small_yard().refusal(:run_to(1)) == :already_on_lead
+
+  too_long = after_all([:push_in, :couple])
+  expect too_long.refusal(:run_to(3)) == :no_such_siding
+  expect too_long.refusal(:run_to(0)) == :already_in_siding
+  expect too_long.refusal(:run_to(2)) == :lead_too_short
+  expect too_long.after(:uncouple).refusal(:run_to(2)) is none
+}
+
 test "each other refusal has its reason" {
   on_lead = small_yard()
   expect on_lead.refusal(:throw_switches(3)) == :no_such_siding

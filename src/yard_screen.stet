@@ -80,8 +80,9 @@ fn message(play: Play) -> (Text, Style) {
   yard = play.game.yard
   match play.notice {
     :story => (play.level.story, paint.plain)
-    :moved(_) if yard.is_finished() => (words.verdict(play.game.couplings(), play.par), paint.good)
-    :moved(move) => (words.moved(move, yard), paint.plain)
+    :moved(_, _) if yard.is_finished() =>
+      (words.verdict(play.game.couplings(), play.par), paint.good)
+    :moved(move, from) => (words.moved(move, from, yard), paint.plain)
     :refused(reason) => (words.refused(reason, yard), paint.warning)
     :undone(step) => (words.undone(step), paint.plain)
     :hint(next, _) => (words.hint(next, yard), paint.advice)
