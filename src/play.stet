@@ -97,6 +97,12 @@ spec fn Play.has_tried(self, move: Move, before: Game) -> Bool {
   }
 }
 
+// From a siding, this runs the train to the one that's chosen. On the lead, it only sets the
+// switches.
+pub fn Play.choose_siding(edit self, siding: Size) {
+  @make(if @game.yard.is_pushed_in { :run_to(siding) } else { :throw_switches(siding) })
+}
+
 // Sets the switches for the siding above (-1) or below (1).
 pub fn Play.throw_switches_by(edit self, step: Int) {
   claim if Size.of((old @game).yard.route + step) is some(siding) {

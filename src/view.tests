@@ -62,7 +62,7 @@ test "a refused move says why" {
   (keys, reason) = each(
     ("3", "There's no such siding. This yard has 2."),
     ("^", "There's no such siding."),
-    (">2", "can't be thrown until the train pulls out"),
+    (">_", "can't be thrown until the train pulls out"),
     (">>", "as far into siding 1 as it can go"),
     ("<", "The engine is at the signal"),
     ("c", "nothing to couple to on the lead"),
@@ -439,7 +439,7 @@ table MoveKey | key: Str | move: Move {
   pull_out    | "<"      | :pull_out
 }
 
-type Entry = made(Move) | restarted
+type Entry = made(Move) | ran(to: Size) | restarted
 
 // What the player could have written down as they played.
 type Logbook {
@@ -448,12 +448,13 @@ type Logbook {
   bests: [Size?; 3] = [none; 3],
 }
 
-// The moves since the last restart that stands.
+// The moves since the last restart that stands, with each run written out as three single moves.
 fn Logbook.moves(self) -> List<Move> {
   var moves = List<Move>()
   for entry in @pages[@open] {
     match entry {
       :made(move) => moves.push(move)
+      :ran(to) => moves.extend([:pull_out, :throw_switches(to), :push_in])
       :restarted => moves.clear()
     }
   }
@@ -466,6 +467,12 @@ fn Logbook.yard(self) -> Yard { levels.all[@open].start.after_all(@moves()) }
 fn Logbook.count(self) -> Size { @moves().count(move => move == :couple) }
 
 fn Logbook.make(edit self, move: Move) {
+  if move is :throw_switches(to) and @yard().is_pushed_in {
+    by_hand = @yard().after_all([:pull_out, move, :push_in])
+    if by_hand != @yard() { @pages[@open].push(:ran(to)) }
+    return
+  }
+
   if @yard().refusal(move) is not none { return }
   @pages[@open].push(:made(move))
   if @yard().is_finished() { @bests[@open] = min(@count(), @bests[@open] else @count()) }
@@ -528,6 +535,7 @@ fn undo_beside_logbook(edit player: Player, edit logbook: Logbook) {
   logbook.expect_yard_screen(screen)
   expect player.yard() == logbook.yard()
   expect screen.contains("Took back the restart.") == (undone == :restarted)
+  expect screen.contains("Took back the run") == (undone is some(:ran(_)))
   expect screen.contains("There's nothing to undo.") == (undone is none)
 }
 
@@ -852,4 +860,108 @@ test "the fresh yards screen takes no keys in a terminal that's too small" {
   player.resize(60, 15)
   player.press("_5\r")
   expect player.resize(80, 22) == before
+}
+
+// Returns the message that's showing after the keys.
+fn Player.told(edit self, keys: Str) -> Text {
+  lines = @press(keys).lines().map(line => Text(line.trim()))
+  lines[lines.size - 4]
+}
+
+test "a number runs the train to another siding, and hints and the replay go by single moves" {
+  var player = Player.new(80, 22)
+  expect player.told("\r2>cu1") == "Ran from siding 2 to siding 1 with 1 car."
+  expect player.shows_count(1) and player.has_train(1, "C")
+  expect player.yard().cars.sidings == [cars_of("V"), cars_of(".")]
+  expect player.told("h") == "Hint: couple (c), to pick up 1 car from siding 1."
+  expect player.press("").contains("You can still make par.")
+  expect title(player.press("c")) == "Primrose Halt Couplings 2 Par 2 Best 2"
+  expect player.told(each("1", "2", "3")) == "The train has left. Undo brings it back."
+  expect player.press("s").contains("Move 0 of 8")
+}
+
+test "one undo takes back a whole run" {
+  var player = Player.new(80, 22)
+  expect player.told("\r2>cu1z") == "Took back the run to siding 1."
+  expect player.has_train(2, "C") and player.shows_count(1)
+  expect player.told("z") == "Took back the uncoupling."
+}
+
+test "the same journey by single moves is taken back one at a time" {
+  var player = Player.new(80, 22)
+  expect player.told("\r>2") == "Ran from siding 1 to siding 2 with no cars."
+  expect player.told("<1") == "The switches are set for siding 1."
+  player.press(">")
+  for message in [
+    "Took back the push in.",
+    "The switches are back as they were.",
+    "Took back the pull out.",
+    "Took back the run to siding 2.",
+    "Took back the push in.",
+    "There's nothing to undo.",
+  ] {
+    expect player.told("z") == message
+  }
+}
+
+test "the train's own siding, a missing one and the arrows make no run" {
+  var player = Player.new(80, 22)
+  expect player.told("\r>1") == "The train is as far into siding 1 as it can go."
+  expect player.told("3") == "There's no such siding. This yard has 2."
+  expect player.told("_") == "The switches can't be thrown until the train pulls out (←)."
+  expect player.told("z") == "Took back the push in."
+}
+
+test "runs work in a fresh yard, whether or not the keys wait for the train" {
+  var patient = Player.new(80, 22), hasty = Player.new(80, 22)
+  for key in "f\r3>c1u2c1".chars {
+    patient.press("{key}")
+    patient.wait(500ms)
+  }
+
+  expect patient.told("") == "Ran from siding 2 to siding 1 with 2 cars." and patient.shows_count(2)
+  finish = patient.press("c")
+  expect title(finish) == "Easy 1 Couplings 3 Par 3 Best 3"
+  hasty.press("f\r")
+  expect hasty.press("3>c1u2c1c") == finish
+}
+
+test "a run is still one step after a restart and a visit to another yard" {
+  var player = Player.new(80, 22)
+  expect player.press("^^^\r").contains("Harbour Fan")
+  expect player.told(">4") == "Ran from siding 1 to siding 4 with no cars."
+  expect yards_in_play(player.press("ry___\r>y")) == ["Primrose Halt", "Harbour Fan"]
+  expect player.told("^^^\rz") == "Took back the restart." and player.has_train(4, "")
+  expect player.told("z") == "Took back the run to siding 4." and player.has_train(1, "")
+}
+
+test "a run into a full siding leaves nothing there" {
+  var player = Player.new(80, 22)
+  expect player.told("\r>c2") == "Ran from siding 1 to siding 2 with 1 car."
+  expect player.press("").contains("2 of 2")
+  expect player.told("u") == "Siding 2 is full: it holds only 2 cars."
+  expect player.told("h") == "Hint: pull out (←). There's nothing more to do in siding 2."
+  expect player.press("").contains("The best finish from here is 3 couplings, which is 1 over par.")
+  expect player.told("z") == "Took back the run to siding 2."
+}
+
+test "a train that's longer than the lead can't run, and trying adds no step" {
+  var player = Player.new(80, 22)
+  expect player.told("\r>c2c1")
+    == "The lead holds only 2 cars behind the engine. Uncouple 1 more (u) first."
+  expect player.has_train(2, "VC.") and player.shows_count(2)
+  expect player.told("2") == "The train is as far into siding 2 as it can go."
+  expect player.told("z") == "Took back the coupling, so it doesn't count."
+  expect player.told("cu1") == "Ran from siding 2 to siding 1 with 2 cars."
+}
+
+test "a run is shown as its push in would be" {
+  var runner = Player.new(80, 22), by_hand = Player.new(80, 22)
+  runner.press("\r2>cu1")
+  by_hand.press("\r2>cu<1>")
+  for _ in 0..10 {
+    expect runner.wait(100ms).lines()[..18] == by_hand.wait(100ms).lines()[..18]
+  }
+
+  expect runner.session.next_timeout() is none
 }

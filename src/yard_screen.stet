@@ -16,7 +16,7 @@ const order_label_width = 18
 pub fn handle_key(edit play: Play, key: Key) {
   match key {
     :char(digit) if digit.to_digit(10) is some(number) and number > 0 => {
-      play.make(:throw_switches(number - 1))
+      play.choose_siding(number - 1)
     }
     :up => play.throw_switches_by(-1)
     :down => play.throw_switches_by(1)

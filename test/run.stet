@@ -21,6 +21,10 @@ fn main() {
   terminal.add(("y" + "\x1b[B".repeat(6) + "\rh").bytes)
   wait_for(terminal, edit screen, "Couplings 0   Par 7")
   wait_for(terminal, edit screen, "You can still make par.")
+
+  // Easy 1 by runs, with all of its keys sent at once.
+  terminal.add("yf\r3\x1b[Cc1u2c1c".bytes)
+  wait_for(terminal, edit screen, "Couplings 3   Par 3   Best 3")
   terminal.add("q".bytes)
 
   // Read to the end, since it can't end while the terminal's buffer is full.
