@@ -31,7 +31,8 @@ shows a notice, and takes only `q` and Ctrl-C.
 
 | Key | What it does |
 |-|-|
-| `1` to `4`, `↑` `↓` | Throw the switches for a siding |
+| `1` to `4`, `↑` `↓` | On the lead, throw the switches for a siding |
+| `1` to `4` | From a siding, run the train to another |
 | `→`, `←` | Push in, and pull back out |
 | `c` | Couple to all the cars that stand in the siding. Only this counts |
 | `u` | Uncouple the last car, and leave it in the siding |
@@ -40,7 +41,11 @@ shows a notice, and takes only `q` and Ctrl-C.
 | `s`, `n` | After a finish, watch the solver's route, or go to the next yard |
 | `y`, `?`, `q` | Go back to choose a yard, show the rules, and quit |
 
-To make par in the first yard, press `Enter` to open it, and then `2` `→` `c` `u` `←` `1` `→` `c`.
+To make par in the first yard, press `Enter` to open it, and then `2` `→` `c` `u` `1` `c`.
+
+That `1` is a run, which does the work of `←` `1` `→`. It's free, it couples nothing and leaves
+nothing behind, and one `z` takes it back. The train still has to fit the lead. Hints and the replay
+go by single moves.
 
 A yard that you leave unfinished is listed as "in play", and is there as you left it until you quit.
 Best scores are kept in `freight-yard/scores.json`, under `$XDG_STATE_HOME` or `~/.local/state`.

@@ -13,6 +13,7 @@ const rules = """
 
 const keys = [
   ("1-4 ↑ ↓", "Throw the switches for a siding, while the engine is on the lead"),
+  ("1-4", "From a siding, run the train to another, if it fits the lead"),
   ("→", "Push in, as far as the standing cars or the buffer stop"),
   ("c", "Couple to all the cars that stand in the siding"),
   ("u", "Uncouple the last car, and leave it in the siding"),

@@ -259,6 +259,15 @@ test "help says that undo takes back a restart" {
   expect player.press("?").lines().any(line => line.contains("Undo") and line.contains("restart"))
 }
 
+test "help tells of the run, and still shows its first and last lines" {
+  var player = Player.new(80, 22)
+  help = player.press("?")
+  expect lines_with(help, "run the train")
+    == ["1-4 From a siding, run the train to another, if it fits the lead"]
+  expect title(help) == "How to play" and help.contains("Couple the departing train")
+  expect help.contains("by grade and number") and help.contains("Esc back")
+}
+
 test "n opens the next yard only after a finish" {
   expect screen_after("n") == screen_after("")
   expect screen_after(at_par + "n").contains("Creamery Spur")
