@@ -78,13 +78,15 @@ of each grade you've finished at par, and which are in play.
   short. The finished train leaves straight from its siding, so it may be longer.
 - A move is refused exactly when the rules in src/rulebook.stet forbid it, and then neither the cars
   nor the count change. The reason is about that move, and is true for as long as it's on show.
+- A run counts as one move in all of this. It ends where pulling out, throwing the switches and
+  pushing in would, and never changes the count, the train's cars or those in any siding.
 - Undo takes back the last move or restart, and leaves the cars, the count and all that can still
   be undone as they were before it. A restart with no move standing changes none of those.
 
 *Par and hints*
 - The par of the open yard can be matched by the player's own moves, and can't be beaten.
 - There's a hint until the yard is finished. Following the hints makes no refused move, never goes
-  round in a circle, and finishes with the fewest couplings that are still possible.
+  round in a circle, and finishes with the fewest couplings that are still possible. No hint is a run.
 - A hint is only on show in the position that it's for. Its total is the couplings made so far plus
   the fewest that can finish from there.
 - The replay follows a route that finishes the open yard at par, and leaves the player's game alone.

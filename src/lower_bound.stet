@@ -153,8 +153,9 @@ proof fn after_move(
     count - if move is :couple { 1 } else { 0 },
   )
 
-  if is_allowed(layout, now, move) and move is :throw_switches(_) {
-    // On the lead, the trip that changes nothing finds this very arrangement in the table.
+  if is_allowed(layout, now, move) and move is :throw_switches(_) | :run_to(_) {
+    // The train fits the lead, so the trip that changes nothing finds this arrangement in the
+    // table.
     prove can_keep(layout, now.train, now.sidings, now.route, now.train.size)
   } else {
     next = moved(layout, now, move)

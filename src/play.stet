@@ -100,6 +100,16 @@ spec fn Play.has_tried(self, move: Move, before: Game) -> Bool {
 // From a siding, this runs the train to the one that's chosen. On the lead, it only sets the
 // switches.
 pub fn Play.choose_siding(edit self, siding: Size) {
+  claim if (old @game).yard.is_pushed_in {
+    @has_tried(:run_to(siding), old @game)
+  } else {
+    @has_tried(:throw_switches(siding), old @game)
+  }
+
+  // It never costs a coupling, picks up a car or leaves one behind.
+  claim @game.moves.count_of(:couple) == (old @game).moves.count_of(:couple)
+  claim @game.yard.cars == (old @game).yard.cars
+
   @make(if @game.yard.is_pushed_in { :run_to(siding) } else { :throw_switches(siding) })
 }
 

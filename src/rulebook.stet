@@ -87,6 +87,16 @@ pub spec fn moved(layout: Layout, now: Position, move: Move) -> Position {
   }
 }
 
+// A run is only a shortcut. It gets the train just where three single moves would, and so can't
+// take it anywhere that they couldn't.
+pub proof fn run_is_three_moves(layout: Layout, now: Position, siding: Size) {
+  require now.is_pushed_in
+
+  spec on_lead = moved(layout, now, :pull_out)
+  spec switched = moved(layout, on_lead, :throw_switches(siding))
+  claim moved(layout, now, :run_to(siding)) == moved(layout, switched, :push_in)
+}
+
 pub spec fn played(layout: Layout, start: Position, moves: [Move]) -> Position {
   last = moves.last() else return start
   moved(layout, played(layout, start, moves[..moves.size - 1]), last)

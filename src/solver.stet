@@ -131,6 +131,7 @@ pub fn Solution.hint(self, yard: Yard) -> Hint? {
   require yard.layout == @start.layout
   proved require reaches(@start, yard)
   claim @is_hint(yard, result)
+  claim if result is some(next) { next.move is not :run_to(_) }
   claim never panics
   claim terminates
 
