@@ -70,18 +70,22 @@ of each grade you've finished at par, and which are in play.
 
 ## How sure it is
 
-**Proved,** for any yard that the solver has settled, and any position that the player can get into:
+Before a yard opens, the solver works through every position that you can get into, and checks that
+you could still finish from each.
+
+**Proved,** for any yard that passes that check:
 
 *Moves*
 - No move makes cars pass through each other, vanish or appear.
 - No siding is left with more cars than it holds, and no train pulls out onto a lead that's too
-  short. The finished train leaves straight from its siding, so it may be longer.
+  short. A train may still push into a full siding. The finished train leaves straight from its
+  siding, so it may be longer than the lead.
 - A move is refused exactly when the rules in src/rulebook.stet forbid it, and then neither the cars
-  nor the count change. The reason is about that move, and is true for as long as it's on show.
-- A run counts as one move in all of this. It ends where pulling out, throwing the switches and
-  pushing in would, and never changes the count, the train's cars or those in any siding.
-- Undo takes back the last move or restart, and leaves the cars, the count and all that can still
-  be undone as they were before it. A restart with no move standing changes none of those.
+  nor the count of couplings change. The reason is about that move, and is true while it's on show.
+- A run keeps those rules too. It ends where pulling out, throwing the switches and pushing in
+  would, and never changes the count, the train's cars or those in any siding.
+- One undo takes back one move, run or restart, and leaves the cars, the count and all that can
+  still be undone as they were before it. A restart with no moves to clear changes none of those.
 
 *Par and hints*
 - The par of the open yard can be matched by the player's own moves, and can't be beaten.
@@ -90,22 +94,24 @@ of each grade you've finished at par, and which are in play.
 - A hint is only on show in the position that it's for. Its total is the couplings made so far plus
   the fewest that can finish from there.
 - The replay follows a route that finishes the open yard at par, and leaves the player's game alone.
-- All of that holds through undo, restart and replay. The yard that opens is the one that's
-  selected on the list, or has the grade and number that are selected on the Fresh yards screen.
+- All of that holds through undo, restart and replay.
 - A fresh yard starts with the engine alone on the lead, and the par that goes with its number can
   be matched and can't be beaten.
 
 *Attempts*
-- Leaving or opening a yard loses no unfinished attempt, and each comes back as it was left. No key
-  changes the attempt at any yard but the open one.
-- While the screen's size is given as under 80 by 22, no key changes an attempt or a score.
+- The yard that opens is the one that's selected on the list, or has the grade and number that are
+  selected on the Fresh yards screen.
+- Leaving or opening a yard loses no unfinished attempt, and each comes back as it was left. Until
+  you quit, no key changes the attempt at any yard but the open one.
+- While the game sees a terminal smaller than 80 by 22, no key changes an attempt or a score.
 
 *Scores*
-- After any key, a finished yard's best is the lower of that game's count and its earlier best, and
-  a save is due if that changed it. No other score changes, except that a save can bring
-  in better ones.
-- What a save hands to the disk reads back as the better of the file's score and the player's, for
-  every yard. If the file can't be read, there's nothing to hand over. No other code writes a file.
+- When you finish a yard, its best in the running game becomes the lower of your count and its
+  earlier best. No other score changes, except that a save can bring in better ones from the file.
+- A new best is marked for saving. That it then reaches the disk is only tested. Other finishes
+  aren't marked, even if the file has lost that yard's best since (see REVIEWS.md).
+- What a save writes has the better of the file's score and yours, for every yard. A save writes
+  nothing over a file that it can't read. No other code writes a file.
 
 *The picture,* at any size and in any frame of a move
 - Each standing car that's drawn is in its place on its own siding's row.
@@ -113,12 +119,13 @@ of each grade you've finished at par, and which are in play.
   another track. This is about where each vehicle is put, and takes its picture to fit its space.
 
 **Only tested:**
-- That the solver settles each of the twelve yards. The list shows a stored par, and a test compares
-  all twelve with the solver's.
+- That each of the twelve yards passes the solver's check, and that the list shows the solver's par
+  for it.
 - That every grade and number can be dealt, and gives the yard that it always has. A test deals all
   2,997, and checks that they differ from each other and from the twelve, and keep to their limits.
 - That no two yards share a name. Scores go by name, so that's what keeps their bests apart.
-- That fresh yards open within two seconds, and that Hard 1 to 50 in play take under 250 MB.
+- That fresh yards open within two seconds, and that fifty in play take under 250 MB. Both are
+  measured on Hard 1 to 50 alone.
 - That the Fresh yards screen has the right numbers, pars, bests and counts, and takes typing rightly.
 - That each key makes the right move, and that the screens print the proved numbers and put reasons
   and hints into the right words. Generated sessions are compared with a logbook of the moves.
@@ -126,9 +133,10 @@ of each grade you've finished at par, and which are in play.
 - That keys go by the terminal's latest size, and that while it's too small, `q` and Ctrl-C quit and
   no other key has any effect, then or later.
 - That the picture shows every car, with the train in order on the track that's set. Each frame of
-  a move is read back from its characters. As a train departs, just its order and the spares are.
+  a move is read back from its characters. While a train departs, only its order and the spares are
+  checked.
 - That every yard fits the terminal, with the right order above it.
-- That scores are loaded, and that a save that's due is made and lasts, including through a crash,
+- That scores are loaded, and that a new best is saved and lasts, including through a crash,
   a power cut, a failing disk and two games at once. After a save, the list agrees with the file.
 - That a warning about the scores says what's wrong, and where.
 
