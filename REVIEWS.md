@@ -48,3 +48,46 @@ These look deliberate, and aren't counted as bugs.
 - A train may run into a full siding and stand out over the switches, as in the ticket's case 7. So
   SPEC.md's "never overfill a track" holds for the cars that are left in a siding, and for the lead.
 - Each Hard yard in play keeps about 1 MB, with no limit: 55 MB for 50, and 940 MB for all 999.
+
+## 2027-01-06, of 58a1bbf
+
+No new bug. The code hasn't changed since the review above, so its bug and its gaps are still open.
+
+### What was tried, in the built program
+
+- **The Fresh yards screen.** About 18,000 random keys, against a model written from NOTES.md: typing,
+  Backspace, wrapping, the help, going on to the next, and the pars, bests, stars and numbers in play.
+  The score file agreed at the end.
+- **A hint's words.** 639 finishes, mostly from random positions, by doing what each hint says it's
+  for ("to leave 2 cars in siding 1") and not by its keys. Each met the hint's total. Then the twelve
+  and 300 fresh yards by the hints' keys, comparing each hint with the next.
+- **The deals and the picture.** All 2,997 fresh yards were read off the screen and compared. The
+  twelve and one of each design were resized in play through 72 sizes, on both sides of the change
+  of scale at 110 by 34, with every car and label on show.
+- **Timers.** The replay under the help, paused, stepped past each end and in a small terminal. Keys
+  in bursts at up to 480 by 135 (7 ms each). An idle screen takes no work.
+- **Other terminals.** 229 key codes, from the Linux console, xterm, rxvt, screen, tmux and VT220, and
+  an arrow that arrives in two pieces. 16 colors and none. Suspending, resizing, `bg`, `fg` and `kill`
+  in tmux. A finish while the terminal takes no output, and then each of five signals.
+- **Saving.** A full disk, a failed sync, a limit on file size, another game holding the lock, and
+  SIGTERM or SIGHUP in the middle of a save. Each either saved or warned. Files with a byte-order
+  mark or wrong types, a folder or a pipe in the file's place, and dangling or looping links.
+
+### Gaps for the owner to decide
+
+None of these breaks a rule in SPEC.md, README.md or NOTES.md.
+
+- **Some fresh yards are the same puzzle.** 366 of them (219 Easy, 100 Medium and 47 Hard) are a lower
+  number with its freight repainted and its sidings of equal length swapped. Medium 5 wants `LGBV`
+  from `L` and `V·GB·`, and Medium 47 wants `BGTV` from `V·GT·` and `B`. Easy 4 comes back eight
+  times, first as 46, 88 and 130.
+- **A hint can take back the one before it.** In Easy 27, `2` `→` `c` `h` says "uncouple (u), to leave
+  2 cars in siding 2." After one `u`, `h` says "There's nothing more to do in siding 2." Either way
+  still makes par. It happens on the hinted route in 24 of the 300, and in none of the twelve.
+- **Alt and a character count as Esc and that character.** So Alt-→ in a terminal that sends it as
+  Alt-f leaves Primrose Halt for the Fresh yards screen. An arrow whose pieces come 80 ms apart, as on
+  a poor link, leaves the yard too. The attempt is kept.
+- **The replay is gone once a finished yard is left,** as by one Esc too many. The yard reopens at its
+  start, where `s` does nothing and says nothing, so it has to be finished again.
+- **A score file is trusted.** An edited best of 1 for Primrose Halt is shown beside Par 2, and a real
+  finish at par then never earns its star. A named pipe in the file's place hangs the start.
