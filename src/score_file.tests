@@ -1,7 +1,8 @@
 // These tests run whole copies of the game, on a simulated machine.
 import extra/tui
 import server/scenarios {
-  HostProcess, becomes_true, power_loss, read_file, set_disk_fault, start_command, write_file,
+  HostProcess, becomes_true, power_loss, read_file, remove_file, set_disk_fault, start_command,
+  write_file,
 }
 import ./dealer
 import ./grades { FreshYard, Grade }
@@ -340,5 +341,37 @@ test "scores that a save brings in show on the fresh yards, but move no number" 
     write_file(saved_at, `{"best_by_yard":{"Medium 1":6}}`)
     press(game, in_two + "yf", "Hard 1 ")
     expect fresh_entries(game)[1] == "Medium 1 Par 6 Best 6 ★ 1 of 999 at par"
+  })
+}
+
+test "a finish that matches the best is saved over an older file that was put back" with scenarios {
+  on_machine(() => {
+    game = start_game()
+    press(game, in_three, "Best 3")
+    press(game, "y", "0 of 12 at par")
+    older = read_file(saved_at) else panic("it was saved")
+    press(game, in_two, "Best 2")
+    press(game, "y", "1 of 12 at par")
+    write_file(saved_at, older)
+
+    press(game, in_two, "Couplings 2   Par 2   Best 2")
+    expect saved_best("Primrose Halt") == 2 and not screen(game).contains("Can't")
+    expect quit(game) == 0
+
+    list = screen(start_game())
+    expect listed_best(list, "Primrose Halt") == 2 and list.contains("★")
+  })
+}
+
+test "a finish that misses the best saves every best, after the file was deleted" with scenarios {
+  on_machine(() => {
+    game = start_game()
+    press(game, in_two, "Best 2")
+    press(game, "yf\r3\x1b[Cc1u2c1c", "Couplings 3   Par 3   Best 3")
+    press(game, "yy", "1 of 12 at par")
+    remove_file(saved_at)
+
+    press(game, in_three, "Couplings 3   Par 2   Best 2")
+    expect saved_best("Primrose Halt") == 2 and saved_best("Easy 1") == 3
   })
 }
