@@ -117,6 +117,9 @@ pub fn App.open_next(edit self) {
   @open_selected()
 }
 
+// Whether a yard is open and finished.
+pub fn App.has_finish(self) -> Bool { @play is some(current) and current.is_finished() }
+
 pub fn App.record_if_finished(edit self) {
   claim @has_recorded(old self) and identical(@play, old @play) and @has_same_selection(old self)
 

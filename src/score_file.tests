@@ -375,3 +375,61 @@ test "a finish that misses the best saves every best, after the file was deleted
     expect saved_best("Primrose Halt") == 2 and saved_best("Easy 1") == 3
   })
 }
+
+// What happens to the file before a finish.
+type Meddling = left_alone | removed | replaced(Results)
+
+type Rounds = List<(Meddling, OverPar)> where it.size <= 4
+
+fn better_of(one: Results, other: Results) -> Results {
+  var better = one
+  for at in 0..better.size {
+    better[at] = [one[at], other[at]].filter_map(result => result).min()
+  }
+
+  better
+}
+
+test "whatever has become of the file, each finish leaves it with the best of every score" (
+  rounds: Rounds,
+) with scenarios {
+  set_time_limit(120s)
+  on_machine(() => {
+    game = start_game()
+    var bests: Results = [none; 4]
+    for (meddling, extra) in rounds {
+      match meddling {
+        :left_alone => {}
+        :removed => if read_file(saved_at) is not none { remove_file(saved_at) }
+        :replaced(results) => {
+          write_file(saved_at, json.encode(scores_of(results)))
+          bests = better_of(bests, results)
+        }
+      }
+
+      bests = better_of(bests, [extra, none, none, none])
+      best = scores_of(bests).best("Primrose Halt") else panic("it was just finished")
+      keys = "\r2\x1b[C" + "cu".repeat(1 + extra) + "1c"
+      press(game, keys, "Couplings {2 + extra}   Par 2   Best {best}")
+      expect read_file(saved_at).map(saved => json.decode_saved<Scores>(saved)) == scores_of(bests)
+      expect not screen(game).contains("Can't")
+      press(game, "y", "of 12 at par")
+    }
+  })
+}
+
+test "looking at a finish or its replay doesn't save again, but coming back to it does"
+    with scenarios {
+  on_machine(() => {
+    game = start_game()
+    press(game, in_two, "Best 2")
+    remove_file(saved_at)
+    press(game, "hc?", "How to play")
+    press(game, "?s \x1b[C", "Move 1 of 8")
+    press(game, "s", "n next yard")
+    expect read_file(saved_at) is none
+
+    press(game, each("zc", "rz"), "that's par")
+    expect becomes_true(5s, () => saved_best("Primrose Halt") == 2)
+  })
+}

@@ -74,7 +74,11 @@ fn run_timers(edit play: Play) {
 
 fn handle_key(edit app: App, key: Key) {
   claim app.has_recorded(old app)
-  claim app.saving is :due or app.saving == old app.saving
+
+  // Every finish is marked for saving, whatever its count, and no other key is.
+  claim app.saving
+    == if app.has_finish() and not (old app).has_finish() { :due } else { old app.saving }
+
   claim if (old app).is_on_selected() { app.is_on_selected() }
 
   // A key can only change the attempt at a yard that's open, and that stays open.
