@@ -22,6 +22,7 @@ None.
 12. A run to another siding never changes my count of couplings, the cars in my train, or the cars
     that stand in any siding.
 13. One undo takes back exactly one run, even after I've visited another yard or taken back a restart.
+14. After any finish, the best on my screen is in the score file, or I've been warned.
 
 ## Other rules
 - One press of the couple key hooks on every car that's standing in that siding, and counts one.
@@ -68,8 +69,11 @@ None.
   does nothing.
 - A grade's numbers in play are listed lowest first. If they don't all fit, "…" follows the last
   whole number that does.
-- A score is saved as soon as its yard is finished. If that fails, the game says so and goes on. It
-  tries again on quitting, and exits with 1 if that fails too.
+- Every finish is saved at once, whether it beats, matches or misses the best. The file then has, for
+  every yard, the better of its own score and the running game's. If that fails, the game says so and
+  goes on. It tries again on quitting, and exits with 1 if that fails too.
+- Keys that only look at a finish or its replay don't save again. Taking back the restart of a
+  finished yard counts as a finish, and does.
 - Scores that another copy of the game has saved, or that were put back in the file, show after
   this game's next save, or its next start.
 - A score file that can't be read is reported, and is never overwritten.

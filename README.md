@@ -108,8 +108,8 @@ you could still finish from each.
 *Scores*
 - When you finish a yard, its best in the running game becomes the lower of your count and its
   earlier best. No other score changes, except that a save can bring in better ones from the file.
-- A new best is marked for saving. That it then reaches the disk is only tested. Other finishes
-  aren't marked, even if the file has lost that yard's best since (see REVIEWS.md).
+- Every finish is marked for saving, whatever its count, and no other key is. That it then reaches
+  the disk is only tested.
 - What a save writes has the better of the file's score and yours, for every yard. A save writes
   nothing over a file that it can't read. No other code writes a file.
 
@@ -136,8 +136,9 @@ you could still finish from each.
   a move is read back from its characters. While a train departs, only its order and the spares are
   checked.
 - That every yard fits the terminal, with the right order above it.
-- That scores are loaded, and that a new best is saved and lasts, including through a crash,
-  a power cut, a failing disk and two games at once. After a save, the list agrees with the file.
+- That scores are loaded, and that a finish is saved and lasts, including through a crash, a power
+  cut, a failing disk, two games at once and a file that's replaced or removed in play. After a save,
+  the list agrees with the file.
 - That a warning about the scores says what's wrong, and where.
 
 ## The code

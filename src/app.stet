@@ -124,7 +124,8 @@ pub fn App.record_if_finished(edit self) {
   claim @has_recorded(old self) and identical(@play, old @play) and @has_same_selection(old self)
 
   if @play is some(current) and current.is_finished() {
-    if @scores.record(current.level.name, current.game.couplings()) { @saving = :due }
+    _ = @scores.record(current.level.name, current.game.couplings())
+    @saving = :due  // Even with no new best, since the file may have lost the old one.
   }
 }
 
@@ -137,14 +138,13 @@ pub fn App.merge_scores(edit self, saved: Scores) {
 }
 
 // If the open yard is finished, its best is now the lower of that game's count and the best from
-// `before`. No other score has changed, and a save is due if that one has.
+// `before`, and a save is due. No other score has changed.
 pub spec fn App.has_recorded(self, before: App) -> Bool {
   every yard_name: Text {
     earlier = before.scores.best(yard_name)
     if @play is some(current) and current.is_finished() and current.level.name == yard_name {
       count = current.game.moves.count_of(:couple)
-      @scores.best(yard_name) == min(count, earlier else count)
-        and (@scores.best(yard_name) == earlier or @saving is :due)
+      @scores.best(yard_name) == min(count, earlier else count) and @saving is :due
     } else {
       @scores.best(yard_name) == earlier
     }

@@ -73,7 +73,11 @@ fn run_timers(edit play: Play) {
 }
 
 fn handle_key(edit app: App, key: Key) {
-  claim app.has_recorded(old app)
+  claim if (old app).has_finish() {
+    identical(app.scores, old app.scores)
+  } else {
+    app.has_recorded(old app)
+  }
 
   // Every finish is marked for saving, whatever its count, and no other key is.
   claim app.saving
@@ -87,8 +91,9 @@ fn handle_key(edit app: App, key: Key) {
       or app.attempt(level) == (old app).attempt(level)
   }
 
+  had_finish = app.has_finish()
   pass_to_screen(edit app, key)
-  app.record_if_finished()
+  if not had_finish { app.record_if_finished() }
 }
 
 fn pass_to_screen(edit app: App, key: Key) {
