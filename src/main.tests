@@ -47,3 +47,19 @@ test "it says so if there's no terminal" {
   Terminal.attached = false
   expect main() == 1 and Log.lines.any(line => line.contains("can't use the terminal"))
 }
+
+test "with a yard in play, it takes a second q to quit, but only one Ctrl-C" {
+  run_as_written()
+  (keys, exit_code) = each(("qq", 0), ("q\x03", 130), ("qx\x03", 130), ("\x03", 130))
+  Stdin.after(1s, "\r\x1b[C")
+  Stdin.after(2s, keys)
+  expect main() == u8(exit_code) and Terminal.mode is :normal
+}
+
+test "a signal doesn't wait for the question to be answered" {
+  run_as_written()
+  Stdin.after(1s, "\r\x1b[Cq")
+  Signals.after(2s, :term)
+  _ = main()
+  expect Stdout.out.contains("Quit and lose") and Signals.exit_signal == :term
+}

@@ -974,3 +974,25 @@ test "a run is shown as its push in would be" {
 
   expect runner.session.next_timeout() is none
 }
+
+const asks_of_one = "Quit and lose 1 yard in play? q quits. Any other key stays."
+const asks_of_two = "Quit and lose 2 yards in play? q quits. Any other key stays."
+
+test "q asks before it loses a yard in play, and the key that declines does nothing else" {
+  var player = Player.new(80, 22)
+  before = player.press("^\r>c")
+  expect title(before) == "Devil's Elbow Couplings 1 Par 11"
+  expect player.press("q").contains(asks_of_one) and not player.session.has_quit()
+  expect player.press("z") == before
+  expect player.told("z") == "Took back the coupling, so it doesn't count."
+  expect player.press("q").contains(asks_of_one) and not player.session.has_quit()
+  player.press("q")
+  expect player.session.has_quit()
+}
+
+test "the question counts the open yard too, and Esc leaves the help showing" {
+  var player = Player.new(80, 22)
+  help = player.press("\r>yf\r>?")
+  expect player.press("q").contains(asks_of_two) and not player.session.has_quit()
+  expect player.press("\x1b") == help and title(help) == "How to play"
+}
