@@ -434,6 +434,7 @@ type Step =
   | finish  // by following the hints
   | watch_replay
   | read_help
+  | decline_to_quit(with_key: MoveKey)
   | go_to(SmallYard)
 
 type Steps = List<Step> where it.size <= 25
@@ -493,6 +494,17 @@ fn Logbook.restart(edit self) {
 
 fn Logbook.leave(edit self) {
   if @yard().is_finished() { @pages[@open].clear() }
+}
+
+// What q should ask, or none if it would lose nothing.
+fn Logbook.question(self) -> Text? {
+  var after = self
+  after.leave()
+  match after.pages.count(page => not page.is_empty()) {
+    0 => none
+    1 => "Quit and lose 1 yard in play? q quits. Any other key stays."
+    count => "Quit and lose {count} yards in play? q quits. Any other key stays."
+  }
 }
 
 // This solves the yard afresh, so it shares nothing with the solution that the game keeps.
@@ -582,6 +594,11 @@ fn play_beside_logbook(steps: [Step]) {
         player.press("s")
       }
       :read_help => player.press("?c")
+      :decline_to_quit(pressed) => if logbook.question() is some(question) {
+        before = player.press("")
+        expect player.press("q").contains(question) and not player.session.has_quit()
+        expect player.press(pressed.key) == before
+      }
       :go_to(next) => {
         logbook.leave()
         logbook.expect_list(player.press("y"))
@@ -596,6 +613,11 @@ fn play_beside_logbook(steps: [Step]) {
 
   // Undo leads all the way back to the start, and no further.
   for _ in 0..=logbook.pages[logbook.open].size { undo_beside_logbook(edit player, edit logbook) }
+
+  // Only the other yards can now be in play.
+  screen = player.press("q")
+  expect player.session.has_quit() == (logbook.question() is none)
+  if logbook.question() is some(question) { expect screen.contains(question) }
 }
 
 test "the numbers on the screen agree with a logbook of the player's moves" (steps: Steps) {
@@ -995,4 +1017,58 @@ test "the question counts the open yard too, and Esc leaves the help showing" {
   help = player.press("\r>yf\r>?")
   expect player.press("q").contains(asks_of_two) and not player.session.has_quit()
   expect player.press("\x1b") == help and title(help) == "How to play"
+}
+
+test "a yard that's reopened counts once, and not at all when it's finished or undone" {
+  reopened: List<Step> = [:key(:push_in), :go_to(1), :go_to(0), :decline_to_quit(:couple)]
+  play_beside_logbook(reopened + [each(Step.undo, Step.finish, Step.restart)])
+  play_beside_logbook(reopened + [:finish, :go_to(1), :key(:second), :decline_to_quit(:first)])
+
+  var player = Player.new(80, 22)
+  player.press("\r2y\r" + each("z", ">cu1c") + "q")
+  expect player.session.has_quit()
+}
+
+test "on any screen, any other key only takes the question away" {
+  set_time_limit(120s)
+  screen = each(Screen.all)
+  var player = Player.new(80, 22), untouched = Player.new(80, 22)
+  keys = "_\r>y^" + screen.keys
+  player.press(keys)
+  before = untouched.press(keys)
+
+  (ctrl_l, ctrl_q, ctrl_z) = ("\x0c", "\x11", "\x1a")
+  (shift_up, unknown_key) = ("\x1b[1;2A", "\x1b[99~")
+  plain_keys = "\r\x1b\x7f\t12><cCu^_zhrsnyf? ".char_list().map(key => "{key}")
+  for key in plain_keys + [ctrl_l, ctrl_q, ctrl_z, shift_up, unknown_key] {
+    expect player.press("q").contains("in play? q quits.") and not player.session.has_quit()
+    expect player.press(key) == before
+    expect player.app.scores == untouched.app.scores and player.app.saving == untouched.app.saving
+    expect player.app.play?.game == untouched.app.play?.game
+  }
+
+  expect player.press("z") == untouched.press("z")
+}
+
+test "the question outlasts a running replay and a terminal that's too small" {
+  var player = Player.new(80, 22)
+  player.press("_\r>y^\r" + at_par + "sq")
+  expect player.wait(2s).contains(asks_of_one)
+  player.resize(60, 15)
+  player.press("z")
+  expect player.resize(80, 22).contains(asks_of_one)
+}
+
+test "the question doesn't hide a warning about the scores" {
+  var player = Player.new(80, 22)
+  player.app.score_trouble = "No room."
+  screen = player.press("_\r>y^" + each("", "f", "\r" + at_par) + "q")
+  expect screen.contains(asks_of_one) and screen.contains("No room.")
+}
+
+test "a q that asks ends the typing of a number" {
+  var player = Player.new(80, 22)
+  expect not player.press("\r>yf1234q").contains(bad_digit)
+  expect selected_entry(player.press("5")).starts_with("▶ Easy 123 ")
+  expect selected_entry(player.press("4")).starts_with("▶ Easy 4 ")
 }
