@@ -23,6 +23,8 @@ None.
     that stand in any siding.
 13. One undo takes back exactly one run, even after I've visited another yard or taken back a restart.
 14. After any finish, the best on my screen is in the score file, or I've been warned.
+15. At 80 by 22 or more, a single `q` never loses a yard in play, and declining to quit changes no
+    attempt or score.
 
 ## Other rules
 - One press of the couple key hooks on every car that's standing in that siding, and counts one.
@@ -50,8 +52,14 @@ None.
 - A yard that's unfinished and has something to undo is "in play", and the list or the Fresh yards
   screen says so. Each is kept until the program quits, and reopens as it was left, from there or by
   going on to the next. A yard that's left finished opens at its start, with nothing to undo.
-- While the terminal is too small, `q` and Ctrl-C quit, and the notice says that `q` does. Every other
-  key is ignored, even Ctrl-Z, and isn't saved up. A replay that's running goes on.
+- While any yard is in play, counting the open one, `q` on any screen asks first, on the last row:
+  "Quit and lose 1 yard in play? q quits. Any other key stays." A second `q` quits. Any other key only
+  takes the question away, even Ctrl-Z. A paste, or a key code that the terminal library doesn't know,
+  leaves it showing. A train or a replay that's running goes on meanwhile.
+- With no yard in play, `q` quits at once. So do Ctrl-C and signals, at any time.
+- While the terminal is too small, `q` and Ctrl-C quit at once, and the notice says that `q` does. Every
+  other key is ignored, even Ctrl-Z, and isn't saved up. A replay that's running goes on, and a
+  question about quitting is still there afterward.
 - Every yard is open from the start, and the list begins at the first that hasn't been finished.
 - A fresh yard has two to four sidings, starts with the engine alone on the lead, and fits 80 by 22.
   Its departing train ends with its only van.

@@ -48,6 +48,7 @@ nothing behind, and one `z` takes it back. The train still has to fit the lead. 
 go by single moves.
 
 A yard that you leave unfinished is listed as "in play", and is there as you left it until you quit.
+While any yard is in play, `q` asks first, and a second `q` quits. Ctrl-C never asks.
 Best scores are kept in `freight-yard/scores.json`, under `$XDG_STATE_HOME` or `~/.local/state`.
 
 ### Fresh yards
@@ -104,6 +105,8 @@ you could still finish from each.
 - Leaving or opening a yard loses no unfinished attempt, and each comes back as it was left. Until
   you quit, no key changes the attempt at any yard but the open one.
 - While the game sees a terminal smaller than 80 by 22, no key changes an attempt or a score.
+- In one that's large enough, `q` loses no attempt unless the game is already asking whether to quit.
+  Neither asking nor declining changes an attempt or a score.
 
 *Scores*
 - When you finish a yard, its best in the running game becomes the lower of your count and its
@@ -130,6 +133,8 @@ you could still finish from each.
 - That each key makes the right move, and that the screens print the proved numbers and put reasons
   and hints into the right words. Generated sessions are compared with a logbook of the moves.
 - That the list says "in play" on the right rows, and the Fresh yards screen of the right numbers.
+- That the question about quitting is on show while it's being asked, with the right number of yards,
+  that any other key takes it away, and that `q` quits at once with none in play.
 - That keys go by the terminal's latest size, and that while it's too small, `q` and Ctrl-C quit and
   no other key has any effect, then or later.
 - That the picture shows every car, with the train in order on the track that's set. Each frame of

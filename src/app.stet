@@ -22,6 +22,7 @@ pub type App {
   pub menu: Menu = :list,
   pub play: Play? = none,  // The yard that's selected on the menu, or none while that's showing.
   pub shows_help: Bool = false,
+  pub asks_to_quit: Bool = false,
 
   // The yards that were in play when the player last left them. They're shared, since the state is
   // copied at every key.
@@ -62,6 +63,17 @@ pub fn App.is_set_aside(self, level: Level) -> Bool {
 pub fn App.numbers_set_aside(self, grade: Grade) -> List<Number> {
   fresh_yards = @set_aside.filter_map((level, _) => level.fresh)
   fresh_yards.filter(fresh => fresh.grade == grade).map(fresh => fresh.number).sorted()
+}
+
+// How many attempts quitting would lose.
+pub fn App.count_in_play(self) -> Size {
+  claim every level: Level { result > 0 or @attempt(level) is none }
+
+  open = @play else return @set_aside.size
+
+  // A yard that's been reopened is still set aside too, as it was left.
+  others = @set_aside.size - Int(@set_aside.has(open.level))
+  others + Int(open.is_in_play())
 }
 
 // The yard that's selected on the menu. If that's a fresh one, this deals it.

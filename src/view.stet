@@ -1,6 +1,6 @@
 // Hands each key to the screen that's showing, and draws that screen.
 import extra/term_ui as ui
-import extra/tui { Frame, Key }
+import extra/tui { Event, Frame, Key }
 import ./app { App }
 import ./fresh_screen
 import ./help_screen
@@ -40,26 +40,55 @@ fn show_at_size(edit app: App, columns: Size, rows: Size) {
   }
 
   has_room = columns >= min_columns and rows >= min_rows
-  ui.intercept_keys(event => {
-    :key(typed, mods) = event else return false
-    key = if typed is :char(letter) { :char(letter.lower_ascii()) } else { typed }
-
-    // The library quits at Ctrl-C, if that's passed on.
-    if mods != :plain {
-      if has_room { app.picker.end_typing() }
-      return not has_room and (key, mods) != (:char('c'), :ctrl)
-    }
-
-    if key == :char('q') { ui.quit() } else if has_room { handle_key(edit app, key) }
-
-    true
-  })
-
+  ui.intercept_keys(event => handle_event(edit app, event, has_room))
   if not app.shows_help and edit app.play is some(play) { run_timers(edit play) }
   ui.canvas((edit frame) => {
     paint.fill(edit frame, 0, frame.rows, paint.plain)
-    if has_room { draw(edit frame, app) } else { draw_too_small(edit frame) }
+    if not has_room { return draw_too_small(edit frame) }
+    draw(edit frame, app)
+    if app.asks_to_quit { draw_quit_question(edit frame, app) }
   })
+}
+
+// Returns false to pass the event on to the library, which quits at Ctrl-C and suspends at Ctrl-Z.
+fn handle_event(edit app: App, event: Event, has_room: Bool) -> Bool {
+  claim if (old app).is_on_selected() { app.is_on_selected() }
+
+  // Where there's room to ask, no attempt is lost until the player has been asked.
+  claim before ui.quit() {
+    not has_room
+      or (old app).asks_to_quit
+      or every level: Level { (old app).attempt(level) is none }
+  }
+
+  // Neither asking nor declining changes an attempt or a score.
+  claim if app.asks_to_quit or (old app).asks_to_quit {
+    identical(app.scores, old app.scores)
+      and identical(app.play, old app.play)
+      and app.has_same_attempts(old app)
+  }
+
+  :key(typed, mods) = event else return false
+  key = if typed is :char(letter) { :char(letter.lower_ascii()) } else { typed }
+  match (key, mods) {
+    (:char('c'), :ctrl) => return false
+    (:char('q'), :plain) => quit_or_ask(edit app, has_room)
+    _ if not has_room => {}
+    _ if app.asks_to_quit => app.asks_to_quit = false
+    (_, :plain) => handle_key(edit app, key)
+    else => {
+      app.picker.end_typing()
+      return false
+    }
+  }
+
+  true
+}
+
+fn quit_or_ask(edit app: App, has_room: Bool) {
+  if not has_room or app.asks_to_quit or app.count_in_play() == 0 { return ui.quit() }
+  app.picker.end_typing()
+  app.asks_to_quit = true
 }
 
 // A timer only runs while something is moving, so an idle screen takes no work.
@@ -144,9 +173,22 @@ fn draw(edit frame: Frame, app: App) {
   }
 }
 
-// A warning takes the place of whatever is on its row.
 fn draw_score_trouble(edit frame: Frame, row: Int, app: App) {
-  if app.score_trouble.is_empty() { return }
+  if not app.score_trouble.is_empty() { draw_warning(edit frame, row, app.score_trouble) }
+}
+
+// This takes the last row, where every screen lists keys.
+fn draw_quit_question(edit frame: Frame, app: App) {
+  yards = app.count_in_play().with_noun("yard", "yards")
+  draw_warning(
+    edit frame,
+    frame.rows - 1,
+    "Quit and lose {yards} in play? q quits. Any other key stays.",
+  )
+}
+
+// A warning takes the place of whatever is on its row.
+fn draw_warning(edit frame: Frame, row: Int, text: Str) {
   paint.fill(edit frame, row, row + 1, paint.plain)
-  paint.centered(edit frame, row, tui.truncate(app.score_trouble, frame.columns), paint.warning)
+  paint.centered(edit frame, row, tui.truncate(text, frame.columns), paint.warning)
 }

@@ -407,10 +407,16 @@ test "on any screen, keys in a terminal that's too small might as well not have 
 
 test "q quits from every screen, however small the terminal is" {
   var player = Player.new()
-  player.press(each(Screen.all).keys)
+  screen = each(Screen.all)
+  player.press(screen.keys)
   (columns, rows) = each((80, 22), (79, 22), (20, 1), (0, 0))
   expect player.resize(columns, rows).contains("q quit") == (rows > 0)
-  player.press(each("q", "Q"))
+  key = each("q", "Q")
+  if columns == 80 and screen is not :finish | :paused_replay | :fresh_yards {
+    expect player.press(key).contains(asks_of_one) and not player.session.has_quit()
+  }
+
+  player.press(key)
   expect player.session.has_quit()
 }
 
@@ -1037,10 +1043,9 @@ test "on any screen, any other key only takes the question away" {
   player.press(keys)
   before = untouched.press(keys)
 
-  (ctrl_l, ctrl_q, ctrl_z) = ("\x0c", "\x11", "\x1a")
-  (shift_up, unknown_key) = ("\x1b[1;2A", "\x1b[99~")
+  (ctrl_l, ctrl_q, ctrl_z, shift_up) = ("\x0c", "\x11", "\x1a", "\x1b[1;2A")
   plain_keys = "\r\x1b\x7f\t12><cCu^_zhrsnyf? ".char_list().map(key => "{key}")
-  for key in plain_keys + [ctrl_l, ctrl_q, ctrl_z, shift_up, unknown_key] {
+  for key in plain_keys + [ctrl_l, ctrl_q, ctrl_z, shift_up] {
     expect player.press("q").contains("in play? q quits.") and not player.session.has_quit()
     expect player.press(key) == before
     expect player.app.scores == untouched.app.scores and player.app.saving == untouched.app.saving

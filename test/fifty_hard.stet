@@ -21,6 +21,8 @@ fn main() {
 
   wait_for(terminal, edit screen, "In play: 1, 2, 3,")
   terminal.add("q".bytes)
+  wait_for(terminal, edit screen, "Quit and lose 50 yards in play?")
+  terminal.add("q".bytes)
 
   // Read to the end, since it can't end while the terminal's buffer is full.
   while tasks.limit_waits(10s, () => terminal.next()) is not none {}
