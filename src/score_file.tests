@@ -433,3 +433,30 @@ test "looking at a finish or its replay doesn't save again, but coming back to i
     expect becomes_true(5s, () => saved_best("Primrose Halt") == 2)
   })
 }
+
+test "a file of no bytes counts as no scores, and is saved over" with scenarios {
+  on_machine([(saved_at, "")], () => {
+    game = start_game()
+    expect not screen(game).contains("Can't")
+    press(game, in_two, "Best 2")
+    expect not screen(game).contains("Can't") and quit(game) == 0
+    expect listed_best(screen(start_game()), "Primrose Halt") == 2
+  })
+}
+
+const mend_it = "Can't save scores. Mend or remove the file: "
+
+test "the player is told to mend or remove a damaged file, and then quitting saves" with scenarios {
+  damaged = `{"best_by_yard":{"`
+  on_machine([(saved_at, damaged)], () => {
+    game = start_game()
+    warning = mend_it + "must be JSON, but ends too soon"
+    expect screen(game).lines()[22].starts_with(warning)
+    press(game, in_two, "Best 2")
+    expect screen(game).lines()[21].starts_with(warning) and read_file(saved_at) == damaged
+
+    remove_file(saved_at)
+    expect quit(game) == 0
+    expect listed_best(screen(start_game()), "Primrose Halt") == 2
+  })
+}
