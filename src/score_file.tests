@@ -1,8 +1,8 @@
 // These tests run whole copies of the game, on a simulated machine.
 import extra/tui
 import server/scenarios {
-  HostProcess, becomes_true, power_loss, read_file, remove_file, set_disk_fault, start_command,
-  write_file,
+  HostProcess, becomes_true, power_loss, read_file, read_file_bytes, remove_file, set_disk_fault,
+  start_command, write_file,
 }
 import ./dealer
 import ./grades { FreshYard, Grade }
@@ -458,5 +458,81 @@ test "the player is told to mend or remove a damaged file, and then quitting sav
     remove_file(saved_at)
     expect quit(game) == 0
     expect listed_best(screen(start_game()), "Primrose Halt") == 2
+  })
+}
+
+// Ways for a file to have something in it that isn't scores.
+type Damage =
+  | cut_short(Results, at: u8)
+  | followed_by(Results, List<u8>)
+  | blank(u8)
+  | other_json(u8)
+
+fn Damage.contents(self) -> List<u8> {
+  match self {
+    :cut_short(results, at) => {
+      whole = json.encode(scores_of(results)).into_bytes()
+      copy whole[..1 + at % (whole.size - 1)]
+    }
+    :followed_by(results, junk) => concat([json.encode(scores_of(results)), junk, "x"])
+    :blank(choice) => copy ["\n", " ", "\0", "\u{feff}"][choice % 4].bytes
+    :other_json(choice) => {
+      wrong = ["null", "[]", `{"medals":3}`, `{"best_by_yard":{"Easy 1":-1}}`]
+      copy wrong[choice % wrong.size].bytes
+    }
+  }
+}
+
+type Remedy = ignored | removed | emptied | mended
+
+test "any damaged file is kept and has advice, and once that's taken, the run's bests are saved" (
+  damage: Damage,
+  is_there_at_start: Bool,
+  remedy: Remedy,
+  finishes_again: Bool,
+) with scenarios {
+  set_time_limit(120s)
+  contents = damage.contents()
+  on_machine(if is_there_at_start { [(saved_at, contents[..])] } else { [] }, () => {
+    game = start_game()
+    expect screen(game).contains(mend_it) == is_there_at_start
+    write_file(saved_at, contents)
+    press(game, in_two, "Best 2")
+    expect screen(game).contains(mend_it)
+    press(game, "yf", "Hard 1 ")
+    expect screen(game).contains(mend_it) and read_file_bytes(saved_at) == contents
+
+    match remedy {
+      :ignored => {}
+      :removed => remove_file(saved_at)
+      :emptied => write_file(saved_at, "")
+      :mended => write_file(saved_at, `{"best_by_yard":{"Old Wharf":7}}`)
+    }
+
+    if finishes_again {
+      press(game, "\r3\x1b[Cc1u2c1c", "Best 3")
+      expect screen(game).contains(mend_it) == (remedy is :ignored)
+      expect remedy is :ignored or (saved_best("Primrose Halt") == 2 and saved_best("Easy 1") == 3)
+    }
+
+    if remedy is :ignored {
+      expect quit(game) == 1 and read_file_bytes(saved_at) == contents
+      expect parting_words(game).contains(mend_it) and parting_words(game).contains(saved_at)
+    } else {
+      expect quit(game) == 0 and not parting_words(game).contains("Can't")
+      expect saved_best("Primrose Halt") == 2
+      expect (saved_best("Old Wharf") == 7) == (remedy is :mended)
+    }
+  })
+}
+
+test "a player who has mended the file isn't told to on quitting, even with no finish"
+    with scenarios {
+  on_machine([(saved_at, `{"best_by`)], () => {
+    game = start_game()
+    mended = `{"best_by_yard": {"Old Wharf": 7}}`
+    write_file(saved_at, mended)
+    expect quit(game) == 0 and not parting_words(game).contains("Can't")
+    expect read_file(saved_at) == mended
   })
 }
