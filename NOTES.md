@@ -84,7 +84,10 @@ None.
   finished yard counts as a finish, and does.
 - Scores that another copy of the game has saved, or that were put back in the file, show after
   this game's next save, or its next start.
-- A score file that can't be read is reported, and is never overwritten.
+- A score file of no bytes counts as no scores, with no warning, and is saved over.
+- Any other score file that can't be read is reported, and is never overwritten. If its contents aren't
+  scores, even if they're only a blank line, the warning begins "Can't save scores. Mend or remove the
+  file:". Once that's done, the next finish, or quitting, saves all of this run's bests.
 - A score file that links outside its folder is refused, with a warning, so scores are neither read
   nor saved. Linking the whole folder works.
 - A warning about the scores shows on the list, on the Fresh yards screen and after a finish. It gives

@@ -50,6 +50,8 @@ go by single moves.
 A yard that you leave unfinished is listed as "in play", and is there as you left it until you quit.
 While any yard is in play, `q` asks first, and a second `q` quits. Ctrl-C never asks.
 Best scores are kept in `freight-yard/scores.json`, under `$XDG_STATE_HOME` or `~/.local/state`.
+If that file is damaged, the game leaves it alone and warns you. Mend or remove it, and your next
+finish, or quitting, saves your bests.
 
 ### Fresh yards
 
@@ -114,7 +116,8 @@ you could still finish from each.
 - Every finish is marked for saving, whatever its count, and no other key is. That it then reaches
   the disk is only tested.
 - What a save writes has the better of the file's score and yours, for every yard. A save writes
-  nothing over a file that it can't read. No other code writes a file.
+  nothing over a file that it can't read, and takes one of no bytes to have no scores. No other code
+  writes a file.
 
 *The picture,* at any size and in any frame of a move
 - Each standing car that's drawn is in its place on its own siding's row.
@@ -144,7 +147,8 @@ you could still finish from each.
 - That scores are loaded, and that a finish is saved and lasts, including through a crash, a power
   cut, a failing disk, two games at once and a file that's replaced or removed in play. After a save,
   the list agrees with the file.
-- That a warning about the scores says what's wrong, and where.
+- That a warning about the scores says what's wrong, and where. For a damaged file it says what to
+  do, and once that's done, the run's bests are saved.
 
 ## The code
 

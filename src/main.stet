@@ -8,7 +8,7 @@ import system
 import terminal
 import extra/term_ui as ui
 import ./app { App }
-import ./score_file
+import ./score_file { Damaged }
 import ./scores { Scores, is_best_of }
 import ./view
 
@@ -25,7 +25,12 @@ const time_to_stop = 5s
 fn app_with_saved_scores() -> App {
   saved = score_file.load() catch e {
     var app = App.new(Scores.new())
-    app.score_trouble = "Can't read your scores: {e}"
+    app.score_trouble = if e is Damaged(_) {
+      "Can't save scores. {e}"
+    } else {
+      "Can't read your scores: {e}"
+    }
+
     return app
   }
 
@@ -42,7 +47,13 @@ fn save_scores(edit app: App) {
   }
 
   saved = score_file.save(app.scores) catch e {
-    (app.saving, app.score_trouble) = (:failed, "Can't save your scores: {e}")
+    app.saving = :failed
+    app.score_trouble = if e is Damaged(_) {
+      "Can't save scores. {e}"
+    } else {
+      "Can't save your scores: {e}"
+    }
+
     return
   }
 
@@ -72,7 +83,12 @@ pub fn main() -> u8 {
     return io.report(1, "freight-yard: can't use the terminal: {e}")
   }
 
-  if app.saving is not :done { save_scores(edit app) }
+  if app.saving is not :done {
+    save_scores(edit app)
+  } else if not app.score_trouble.is_empty() {
+    // There's nothing to save, but the player may have mended the file since the start.
+    app.score_trouble = app_with_saved_scores().score_trouble
+  }
 
   // The screen may have had room for only the start of this.
   if not app.score_trouble.is_empty() {

@@ -12,6 +12,13 @@ pub Trouble is Shown {
   fn text(self) -> Text { "{@reason} ({@path})" }
 }
 
+// The file has something in it that isn't scores, which only the player can put right.
+pub data Damaged { trouble: Trouble }
+
+pub Damaged is Shown {
+  fn text(self) -> Text { "Mend or remove the file: {@trouble}" }
+}
+
 fn folder() -> Path {
   settings.path("XDG_STATE_HOME/freight-yard")
     else settings.path("HOME/.local/state/freight-yard")
@@ -20,21 +27,28 @@ fn folder() -> Path {
 
 fn file() -> Path { "{folder()}/scores.json" }
 
-// Turns a failure of the disk, or of the file's contents, into Trouble.
+// Turns a failure of the disk, or of the file's contents, into Trouble or Damaged.
 fn explaining<R>(work: fn() -> R fails io.Error | json.Error | settings.Invalid) -> R {
   work() catch e {
     match e {
       io.Error(error) => fail Trouble { reason: "{error.reason}", path: error.path }
-      json.Error(error) => fail Trouble { reason: "{error}", path: file().display() }
+      json.Error(error) => fail Damaged {
+        trouble: Trouble { reason: "{error}", path: file().display() },
+      }
       settings.Invalid(error) => fail error
     }
   }
 }
 
+// A file of no bytes has no scores.
+fn scores_in(contents: [u8]) -> Scores {
+  if contents.is_empty() { Scores.new() } else { json.decode_saved<Scores>(contents) }
+}
+
 pub fn load() -> Scores {
   explaining(() => {
     contents = io.read(file()) catch io.Error { reason: :missing, .. } { return Scores.new() }
-    json.decode_saved<Scores>(contents)
+    scores_in(contents)
   })
 }
 
@@ -50,14 +64,14 @@ pub fn save(scores: Scores) -> Scores {
     // What's written reads back as the best of the file's scores and the player's.
     claim if succeeds {
       json.spells(result, merged)
-        and if contents is some(bytes) {
+        and if contents is some(bytes) and bytes.size > 0 {
           json.decode_saved<Scores>(bytes) returns saved and is_best_of(merged, saved, scores)
         } else {
           is_best_of(merged, scores, scores)
         }
     }
 
-    merged = if contents is some(saved) { json.decode_saved<Scores>(saved) } else { Scores.new() }
+    merged = if contents is some(saved) { scores_in(saved) } else { Scores.new() }
     merged.merge(scores)
     json.encode(merged).into_bytes()
   }))

@@ -11,6 +11,7 @@ import ./main as program
 import ./solver
 
 const saved_at = "state/freight-yard/scores.json"
+const mend_it = "Can't save scores. Mend or remove the file: "
 
 // The keys that open and finish the first yard, whose par is 2.
 const in_two = "\r2\x1b[Ccu\x1b[D1\x1b[Cc"
@@ -106,8 +107,9 @@ test "the score of a yard that this version doesn't have is kept" with scenarios
 test "a damaged file is reported and left alone, and the game can still be played" with scenarios {
   on_machine([(saved_at, "shopping list")], () => {
     game = start_game()
-    press(game, "", "Can't read your scores")
-    press(game, in_two, "Can't save your scores")
+    press(game, "", mend_it)
+    press(game, in_two, "Best 2")
+    expect screen(game).contains(mend_it)
     expect quit(game) == 1 and read_file(saved_at) == "shopping list"
   })
 }
@@ -159,7 +161,7 @@ test "whatever fails during a save, the file has the old scores or the new ones"
 test "scores that were put back during a game are shown once it has saved" with scenarios {
   on_machine([(saved_at, `{"best_by`)], () => {
     game = start_game()
-    press(game, "", "Can't read your scores")
+    press(game, "", mend_it)
     write_file(saved_at, `{"best_by_yard":{"Primrose Halt":2,"Creamery Spur":3}}`)
     press(game, in_three, "Couplings 3   Par 2   Best 2")
     press(game, "y", "2 of 12 at par")
@@ -183,7 +185,7 @@ test "the warning says that the disk is full, with the scores in their usual pla
 }
 
 test "the player is told which file is damaged" with scenarios {
-  on_machine([(saved_at, "")], () => {
+  on_machine([(saved_at, "\n")], () => {
     game = start_game()
     expect quit(game) == 0 and parting_words(game).contains(saved_at)
   })
@@ -269,10 +271,13 @@ test "whatever goes wrong and wherever the scores are, the player is told why an
     match fault {
       :full_disk => set_disk_fault(:full)
       :failing_disk => set_disk_fault(:error, checks_next_run: false)
-      else => press(game, "", fault.reason)
+      :is_folder => press(game, "", "Can't read your scores: {fault.reason}")
+      :cut_short | :from_later => press(game, "", fault.reason)
     }
 
-    press(game, in_two, "Can't save your scores")
+    press(game, in_two, "Best 2")
+    is_damaged = fault is :cut_short | :from_later
+    expect screen(game).contains(if is_damaged { mend_it } else { "Can't save your scores: " })
     expect screen(game).contains(fault.reason)
     expect quit(game) == 1 and parting_words(game).contains(fault.reason)
     expect parting_words(game).contains(if files.is_empty() { folder } else { file })
@@ -443,8 +448,6 @@ test "a file of no bytes counts as no scores, and is saved over" with scenarios 
     expect listed_best(screen(start_game()), "Primrose Halt") == 2
   })
 }
-
-const mend_it = "Can't save scores. Mend or remove the file: "
 
 test "the player is told to mend or remove a damaged file, and then quitting saves" with scenarios {
   damaged = `{"best_by_yard":{"`
