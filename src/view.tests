@@ -1077,3 +1077,43 @@ test "a q that asks ends the typing of a number" {
   expect selected_entry(player.press("5")).starts_with("▶ Easy 123 ")
   expect selected_entry(player.press("4")).starts_with("▶ Easy 4 ")
 }
+
+// The siding that a hint is about, counting from 1, and the cars that it says the train will gain.
+fn promise_in(hint: Str) -> (Int, Int) {
+  numbers = hint.trim_suffix(".").words().filter_map(word => word.to_int())
+  match numbers {
+    [cars, siding] => (siding, if hint.contains("to leave") { -cars } else { cars })
+    [siding] => (siding, 0)
+    else => panic("this isn't a hint: {hint}")
+  }
+}
+
+// Follows the hints to the finish. Each has to agree with the first for its siding, and the train
+// has to leave that siding, or finish, with the cars that they said.
+fn Player.hold_hints_to_their_word(edit self) {
+  var promised: (Int, Int)? = none
+  while not @yard().is_finished() {
+    hint = @told("h")
+    (siding, gain) = promise_in(hint)
+    goal = (siding, @yard().cars.train.size + gain)
+    expect goal == (promised else goal)
+
+    @press(hinted_key(hint))
+    has_left = hint.contains("pull out") or @yard().is_finished()
+    if has_left { expect (@yard().route + 1, @yard().cars.train.size) == goal }
+    promised = if has_left { none } else { goal }
+  }
+}
+
+test "the hints leave and pick up just the cars that they said they would" {
+  var player = Player.new(80, 22)
+  (keys, finish) = each(
+    ("f27\r2>c", "Easy 27 Couplings 5 Par 5 Best 5"),
+    ("f_8\r", "Medium 8 Couplings 7 Par 7 Best 7"),
+    ("f^6\r", "Hard 6 Couplings 11 Par 11 Best 11"),
+  )
+
+  player.press(keys)
+  player.hold_hints_to_their_word()
+  expect title(player.press("")) == finish
+}
