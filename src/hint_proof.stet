@@ -118,3 +118,22 @@ proof fn hint_is_fewest(solution: Solution, yard: Yard, next: Hint?) {
     nothing_beats(layout, keys, efforts, now, count)
   }
 }
+
+// No hint takes back the one before it. The hints name one trip until the train pulls out or
+// finishes, and it then has just the cars that they said. They don't send it straight back in.
+pub proof fn hints_keep_their_word(solution: Solution, yard: Yard, hint: Hint, after: Yard) {
+  require reaches(solution.start, yard), reaches(solution.start, after)
+  require solution.hint(yard) == hint,
+    after.position() == moved(yard.layout, yard.position(), hint.move)
+  claim if hint.move is :pull_out or after.is_finished() {
+    after.route == hint.trip.siding and after.cars.train.size == hint.trip.keep
+  }
+
+  claim if solution.hint(after) is some(next) {
+    if hint.move is :pull_out {
+      next.trip.siding != hint.trip.siding
+    } else {
+      next.trip == hint.trip
+    }
+  }
+}

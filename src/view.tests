@@ -1,5 +1,5 @@
 // A Session runs the view with no terminal.
-import ./grades { Grade }
+import ./grades { FreshYard, Grade }
 import ./levels
 import ./scores { Scores }
 import ./solver
@@ -1116,4 +1116,15 @@ test "the hints leave and pick up just the cars that they said they would" {
   player.press(keys)
   player.hold_hints_to_their_word()
   expect title(player.press("")) == finish
+}
+
+test "in any fresh yard, and after any moves, the hints' words hold" (
+  fresh: FreshYard,
+  moves: List<MoveKey>,
+) {
+  set_time_limit(120s)
+  var player = Player.new(80, 22)
+  player.press("f" + "_".repeat(Int(fresh.grade)) + "{fresh.number}\r")
+  for pressed in moves.first_items(20) { player.press(pressed.key) }
+  player.hold_hints_to_their_word()
 }
