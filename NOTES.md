@@ -6,8 +6,8 @@ None.
 ## Rules that must always hold
 1. Par is the fewest couplings that can finish the yard. I can always match it, and never beat it.
    That goes for the par of a fresh yard too, on any screen.
-2. If I follow the hints, I finish with the fewest couplings that are still possible from where my
-   cars stand.
+2. If I follow the hints, none takes back what an earlier one said, and I finish with the fewest
+   couplings that are still possible from where my cars stand.
 3. Cars never pass through each other, vanish or appear, in the yard or on the screen.
 4. No siding is left with more cars than it holds, and the lead never takes more than it holds.
 5. A move that's refused changes nothing, costs nothing, and gives me a reason that's true.
@@ -32,6 +32,8 @@ None.
 - A train may push into a siding that's full. It stops against the standing cars, with the engine
   and what doesn't fit still out on the switches.
 - The departing train may be longer than the lead, since it leaves straight from its siding.
+- When a hint says to pick up or leave some cars in a siding, following the hints has done just that
+  by the time I pull out or finish. Picking up some of its cars means coupling and leaving the rest.
 - Hints don't spoil a score, so following them earns the star for par.
 - A yard is finished the moment that the engine has the ordered cars and no others, even in a
   siding. Spares can be left anywhere.

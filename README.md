@@ -94,6 +94,9 @@ you could still finish from each.
 - The par of the open yard can be matched by the player's own moves, and can't be beaten.
 - There's a hint until the yard is finished. Following the hints makes no refused move, never goes
   round in a circle, and finishes with the fewest couplings that are still possible. No hint is a run.
+- No hint takes back the one before it. From any position, the hints aim at one siding and one length
+  of train until you pull out or finish, and the train then has that length. They don't send it
+  straight back into that siding.
 - A hint is only on show in the position that it's for. Its total is the couplings made so far plus
   the fewest that can finish from there.
 - The replay follows a route that finishes the open yard at par, and leaves the player's game alone.
@@ -156,7 +159,7 @@ you could still finish from each.
 |-|-|
 | yard, rulebook, game | The moves, the same rules as the claims state them, restart and undo |
 | solver | Par, hints and routes |
-| lower_bound, upper_bound, hint_proof | The proofs that par can't be beaten, that it can be matched, and that the hints get there |
+| lower_bound, upper_bound, hint_proof | The proofs that par can't be beaten, that it can be matched, and that the hints get there and agree with each other |
 | levels | The twelve yards |
 | grades, dealer | The fresh yards: their names and pars, and their tracks and cars |
 | app, picker, play, replay, motion, scores | The state of the program |

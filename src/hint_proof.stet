@@ -11,7 +11,13 @@ spec fn plan_for(keys: [Cars], now: Position, trip: Trip) -> Plan {
   Plan { trip, end: end else -1 }
 }
 
-// No plan is nearer the finish than this trip's.
+// The other plan is no nearer the finish, and if it's just as near, it keeps no more cars.
+spec fn Plan.is_as_good_as(self, other: Plan, efforts: [Effort], now: Position) -> Bool {
+  (mine, theirs) = (@distance(efforts, now), other.distance(efforts, now))
+  is_nearer(mine, theirs) or (mine == theirs and @trip.keep >= other.trip.keep)
+}
+
+// No plan is better than this trip's.
 spec fn is_best_trip(
   layout: Layout,
   keys: [Cars],
@@ -21,9 +27,7 @@ spec fn is_best_trip(
 ) -> Bool {
   plan = plan_for(keys, now, trip)
   is_plan(layout, keys, now, plan) and every other: Plan {
-    if is_plan(layout, keys, now, other) {
-      not is_nearer(other.distance(efforts, now), plan.distance(efforts, now))
-    }
+    if is_plan(layout, keys, now, other) { plan.is_as_good_as(other, efforts, now) }
   }
 }
 
@@ -121,19 +125,92 @@ proof fn hint_is_fewest(solution: Solution, yard: Yard, next: Hint?) {
 
 // No hint takes back the one before it. The hints name one trip until the train pulls out or
 // finishes, and it then has just the cars that they said. They don't send it straight back in.
-pub proof fn hints_keep_their_word(solution: Solution, yard: Yard, hint: Hint, after: Yard) {
+pub proof fn hints_keep_their_word(
+  solution: Solution,
+  yard: Yard,
+  hint: Hint,
+  after: Yard,
+  next: Hint?,
+) {
   require reaches(solution.start, yard), reaches(solution.start, after)
-  require solution.hint(yard) == hint,
-    after.position() == moved(yard.layout, yard.position(), hint.move)
+  require solution.hint(yard) == hint, solution.hint(after) == next
+  require after.position() == moved(yard.layout, yard.position(), hint.move)
   claim if hint.move is :pull_out or after.is_finished() {
     after.route == hint.trip.siding and after.cars.train.size == hint.trip.keep
   }
 
-  claim if solution.hint(after) is some(next) {
+  claim if next is some(second) {
     if hint.move is :pull_out {
-      next.trip.siding != hint.trip.siding
+      second.trip.siding != hint.trip.siding
     } else {
-      next.trip == hint.trip
+      second.trip == hint.trip
     }
   }
+
+  (layout, keys, efforts) = (yard.layout, solution.arrangements.keys(), solution.efforts)
+  reached_is_covered(solution, yard)
+  if next is some(second) {
+    keeps_to_its_trip(layout, keys, efforts, yard.position(), hint.trip, second.trip)
+  } else {
+    finishes_at_its_end(layout, keys, efforts, yard.position(), hint.trip)
+  }
+}
+
+// Both trips are open to the train before the move and after it, and each is the best in its turn.
+proof fn keeps_to_its_trip(
+  layout: Layout,
+  keys: [Cars],
+  efforts: [Effort],
+  now: Position,
+  trip: Trip,
+  next_trip: Trip,
+) {
+  spec move = first_move(now, trip)
+  spec next = moved(layout, now, move)
+
+  require is_exact(layout, keys, efforts), fits(layout, now), now.train != layout.order
+  require is_best_trip(layout, keys, efforts, now, trip)
+  require is_best_trip(layout, keys, efforts, next, next_trip)
+
+  claim if move is :pull_out { next_trip.siding != trip.siding } else { next_trip == trip }
+
+  (plan, next_plan) = (plan_for(keys, now, trip), plan_for(keys, next, next_trip))
+  prove is_allowed(layout, now, move)
+  if move is :pull_out {
+    sets_out(layout, keys, efforts, next, plan.end)
+    prove if next_trip.siding == trip.siding { is_plan(layout, keys, now, next_plan) }
+  } else if move is :push_in and next_trip.keep == now.train.size {
+    prove is_plan(layout, keys, next, plan)
+    sets_out(layout, keys, efforts, now, next_plan.end)
+  } else {
+    prove next.train + next.sidings[now.route] == now.train + now.sidings[now.route]
+    prove is_plan(layout, keys, next, plan)
+    prove is_plan(layout, keys, now, next_plan)
+  }
+}
+
+// A trip that would go on past the finish is worse than the one that stops there.
+proof fn finishes_at_its_end(
+  layout: Layout,
+  keys: [Cars],
+  efforts: [Effort],
+  now: Position,
+  trip: Trip,
+) {
+  spec next = moved(layout, now, first_move(now, trip))
+
+  require is_exact(layout, keys, efforts), needs(layout, keys, efforts, now, 0)
+  require now.train != layout.order, next.train == layout.order
+  require is_best_trip(layout, keys, efforts, now, trip)
+
+  claim next.route == trip.siding and next.train.size == trip.keep
+
+  to_finish = Trip { siding: now.route, keep: next.train.size }
+  prove next.train + next.sidings[now.route] == now.train + now.sidings[now.route]
+  ends_in_the_table(layout, keys, efforts, now, to_finish)
+  (plan, stopping) = (plan_for(keys, now, trip), plan_for(keys, now, to_finish))
+  prove is_plan(layout, keys, now, stopping)
+  prove is_settled_at(layout, keys, efforts, stopping.end)
+  prove is_attained_at(layout, keys, efforts, stopping.end)
+  prove is_attained_at(layout, keys, efforts, plan.end)
 }

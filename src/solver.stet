@@ -51,7 +51,7 @@ pub fn solve(take start: Yard) -> Solution? {
   var efforts = arrangements.map(cars => effort_before_search(start.layout, cars))
   while improve(edit efforts, links) {
     invariant every at, cars in arrangements.keys() {
-      if cars.train == start.layout.order { efforts[at] is some(effort) and effort.couplings == 0 }
+      if cars.train == start.layout.order { efforts[at] == Effort { couplings: 0, trips: 0 } }
     }
 
     invariant every at, cars in arrangements.keys() {
@@ -187,7 +187,8 @@ pub fn Solution.route(self, from: Yard) -> List<Move> {
 }
 
 // Among trips that are equally good, this prefers to get on with the one that's under way, and not
-// to pull out or throw the switches. Otherwise a hint could undo the one before it.
+// to pull out or throw the switches. Then it prefers to keep more cars, since the train comes to
+// that trip's end first as it uncouples. Otherwise a hint could take back the one before it.
 fn Solution.best_trip(self, yard: Yard) -> Trip {
   proved require yard.layout == @start.layout and not yard.is_finished()
   proved require needs(yard.layout, @arrangements.keys(), @efforts, yard.position(), 0)
@@ -198,17 +199,14 @@ fn Solution.best_trip(self, yard: Yard) -> Trip {
   trips = options(yard)
   best = trips.min_by(trip => {
     turns_away = trip.siding != yard.route or trip.keep == yard.cars.train.size
-    (@outlook_by(yard, trip), turns_away)
+    (@outlook_by(yard, trip), turns_away, -trip.keep)
   })
 
   chosen = best else panic("an unfinished yard has a trip to make")
   spec (keys, now) = (@arrangements.keys(), yard.position())
   prove every other: Plan {
     if is_plan(yard.layout, keys, now, other) {
-      not is_nearer(
-        other.distance(@efforts, now),
-        plan_for(keys, now, chosen).distance(@efforts, now),
-      )
+      plan_for(keys, now, chosen).is_as_good_as(other, @efforts, now)
     }
   } by {
     prove trips.has(other.trip)
@@ -419,7 +417,7 @@ fn improve(edit efforts: List<Effort?>, links: [List<Link>]) -> Bool {
   require links.size == efforts.size
   claim efforts.size == old efforts.size
   claim every at, before in old efforts {
-    if before is some(was) { efforts[at] is some(now) and now.couplings <= was.couplings }
+    if before is some(was) { efforts[at] is some(now) and now <= was }
   }
 
   claim result or every at, effort in efforts { is_best(effort, links[at], efforts) }

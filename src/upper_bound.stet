@@ -45,11 +45,12 @@ spec fn is_offered(effort: Effort?, links: [Link], efforts: [Effort?]) -> Bool {
   }
 }
 
-// Unless the arrangement is finished, some trip from it is as good as the table says.
+// A finished arrangement takes no trips. From any other, some trip is as good as the table says.
 spec fn is_attained_at(layout: Layout, keys: [Cars], efforts: [Effort], at: Int) -> Bool {
   if not (0 <= at < keys.size == efforts.size) { return false }
   cars = keys[at]
-  cars.train == layout.order or any trip: Trip {
+  if cars.train == layout.order { return efforts[at].trips == 0 }
+  any trip: Trip {
     any end in 0..keys.size {
       trip.keep != cars.train.size
         and ends_at(layout, keys, cars.train, cars.sidings, trip, end)
