@@ -1,3 +1,5 @@
+import ./dealer
+import ./grades { FreshYard, Grade, Number }
 import ./levels
 import ./samples
 import ./solver
@@ -216,4 +218,16 @@ test "a departing train leaves from the front, in order, and the spares stay whe
 
     expect in_view == 0
   }
+}
+
+test "the track of siding 3 joins the track to siding 4" {
+  harbour_fan = levels.all[9].start
+  start = each(harbour_fan, fresh_start(:easy, 4), fresh_start(:hard, 3))
+  (columns, rows) = each((80, 14), (120, 30))  // The yard's part of 80 by 22, and of 120 by 40.
+  picture = drawn(start.after(:throw_switches(each(0, 1))), columns, rows)
+  expect picture.count("─┬─") == 1 and not picture.contains("╮─")
+}
+
+fn fresh_start(grade: Grade, number: Number) -> Yard {
+  dealer.deal(FreshYard { grade, number }).start
 }
