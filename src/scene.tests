@@ -231,3 +231,38 @@ test "the track of siding 3 joins the track to siding 4" {
 fn fresh_start(grade: Grade, number: Number) -> Yard {
   dealer.deal(FreshYard { grade, number }).start
 }
+
+// Each way that a track can leave a cell, with the rails that do, and those that can meet them.
+table Way | columns: Int | rows: Int | rails: Str | met_by: Str {
+  left    | -1           | 0         | "─┴┬╮╯"    | "─┴┬╰╭"
+  right   | 1            | 0         | "─┴┬╰╭"    | "─┴┬╮╯▟"
+  up      | 0            | -1        | "╰╯"       | "┬╮╭"
+  down    | 0            | 1         | "┬╮╭"      | "╰╯"
+}
+
+// The track that's set is drawn over the others, so they may meet it anywhere.
+fn expect_no_loose_ends(grid: Grid) {
+  for row, line in grid {
+    for column, char in line {
+      for way in Way.all {
+        if not way.rails.contains("{char}") { continue }
+        beyond = cell(grid, column + way.columns, row + way.rows)
+        expect "{way.met_by}═╧╗╚╝╔".contains("{beyond}")
+      }
+    }
+  }
+}
+
+test "no track has a loose end, in any yard, at any size and however the switches are set" (
+  more_columns: u8,
+  more_rows: u8,
+) {
+  set_time_limit(120s)
+  layout = samples.with_tracks(each(0..samples.track_count)).start.layout
+  empty =
+    Yard.of(layout, layout.siding_rooms.map(_ => List<Car>())) else panic("nothing is overfilled")
+  for siding in 0..layout.siding_rooms.size {
+    yard = empty.after(:throw_switches(siding))
+    expect_no_loose_ends(grid_of(drawn(yard, 80 + Int(more_columns), 14 + more_rows % 40)))
+  }
+}
