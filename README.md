@@ -146,6 +146,7 @@ you could still finish from each.
 - That the picture shows every car, with the train in order on the track that's set. Each frame of
   a move is read back from its characters. While a train departs, only its order and the spares are
   checked.
+- That every track is joined up, however the switches are set.
 - That every yard fits the terminal, with the right order above it.
 - That scores are loaded, and that a finish is saved and lasts, including through a crash, a power
   cut, a failing disk, two games at once and a file that's replaced or removed in play. After a save,

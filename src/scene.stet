@@ -10,7 +10,14 @@ import ./yard { Car, Yard }
 const standoff = 2
 
 // The route that's set has a different rail as well as a different color, for terminals with none.
-data Rail { style: Style, level: Str, mark: Str, down: [Str; 2], up: [Str; 2] }
+data Rail {
+  style: Style,
+  level: Str,
+  mark: Str,
+  down: [Str; 2],
+  up: [Str; 2],
+  fork: Str,  // Where this track steps down, and the one above runs straight on.
+}
 
 const idle_rail = Rail {
   style: paint.ink(241),
@@ -18,6 +25,7 @@ const idle_rail = Rail {
   mark: "┴",
   down: ["╮", "╰"],
   up: ["╯", "╭"],
+  fork: "┬",
 }
 
 const set_rail = Rail {
@@ -26,6 +34,7 @@ const set_rail = Rail {
   mark: "╧",
   down: ["╗", "╚"],
   up: ["╝", "╔"],
+  fork: "╗",  // The train can go only one way.
 }
 
 pub fn draw(edit frame: Frame, plan: TrackPlan, yard: Yard, motion: Motion) {
@@ -88,7 +97,8 @@ fn draw_track(edit frame: Frame, plan: TrackPlan, siding: Size, rail: Rail) {
       frame.put(column, row, if is_mark { rail.mark } else { rail.level }, rail.style)
     } else {
       corners = if next_row > row { rail.down } else { rail.up }
-      frame.put(column, row, corners[0], rail.style)
+      is_fork = next_row > row and plan.rail_row(siding - 1, column) == row
+      frame.put(column, row, if is_fork { rail.fork } else { corners[0] }, rail.style)
       frame.put(column, next_row, corners[1], rail.style)
       row = next_row
     }
