@@ -206,11 +206,5 @@ proof fn finishes_at_its_end(
   claim next.route == trip.siding and next.train.size == trip.keep
 
   to_finish = Trip { siding: now.route, keep: next.train.size }
-  prove next.train + next.sidings[now.route] == now.train + now.sidings[now.route]
   ends_in_the_table(layout, keys, efforts, now, to_finish)
-  (plan, stopping) = (plan_for(keys, now, trip), plan_for(keys, now, to_finish))
-  prove is_plan(layout, keys, now, stopping)
-  prove is_settled_at(layout, keys, efforts, stopping.end)
-  prove is_attained_at(layout, keys, efforts, stopping.end)
-  prove is_attained_at(layout, keys, efforts, plan.end)
 }

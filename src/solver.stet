@@ -95,6 +95,7 @@ pub fn Solution.fewest_couplings(self, yard: Yard) -> Size {
         )
     }
 
+    // No trip so far takes fewer, and one of them takes no more.
     invariant if fewest is some(count) {
       is_enough(yard.layout, keys, @efforts, yard.position(), count)
     }
@@ -212,7 +213,6 @@ fn Solution.best_trip(self, yard: Yard) -> Trip {
     prove trips.has(other.trip)
     prove other.distance(@efforts, now).couplings == @outlook_by(yard, other.trip).couplings
     prove other.distance(@efforts, now).trips == @outlook_by(yard, other.trip).trips
-    prove @outlook_by(yard, chosen) <= @outlook_by(yard, other.trip)
   }
 
   chosen
