@@ -39,6 +39,8 @@ fn show_at_size(edit app: App, columns: Size, rows: Size) {
       and app.has_same_attempts(old app)
   }
 
+  claim before handle_event(_, _, can_ask) { can_ask == (columns >= 80 and rows >= 22) }
+
   has_room = columns >= min_columns and rows >= min_rows
   ui.intercept_keys(event => handle_event(edit app, event, has_room))
   if not app.shows_help and edit app.play is some(play) { run_timers(edit play) }
@@ -53,6 +55,10 @@ fn show_at_size(edit app: App, columns: Size, rows: Size) {
 // Returns false to pass the event on to the library, which quits at Ctrl-C and suspends at Ctrl-Z.
 fn handle_event(edit app: App, event: Event, has_room: Bool) -> Bool {
   claim if (old app).is_on_selected() { app.is_on_selected() }
+
+  // Every finish is marked for saving, whatever its count, and no other key is.
+  claim app.saving
+    == if app.has_finish() and not (old app).has_finish() { :due } else { old app.saving }
 
   // Where there's room to ask, no attempt is lost until the player has been asked.
   claim before ui.quit() {
@@ -107,10 +113,6 @@ fn handle_key(edit app: App, key: Key) {
   } else {
     app.has_recorded(old app)
   }
-
-  // Every finish is marked for saving, whatever its count, and no other key is.
-  claim app.saving
-    == if app.has_finish() and not (old app).has_finish() { :due } else { old app.saving }
 
   claim if (old app).is_on_selected() { app.is_on_selected() }
 
