@@ -253,16 +253,23 @@ fn expect_no_loose_ends(grid: Grid) {
   }
 }
 
-test "no track has a loose end, in any yard, at any size and however the switches are set" (
-  more_columns: u8,
-  more_rows: u8,
-) {
-  set_time_limit(120s)
-  layout = samples.with_tracks(each(0..samples.track_count)).start.layout
+// Draws the empty yard at each size, with the switches set each way.
+fn expect_joined_up(sample: Size, sizes: [(Size, Size)]) {
+  layout = samples.with_tracks(sample).start.layout
   empty =
     Yard.of(layout, layout.siding_rooms.map(_ => List<Car>())) else panic("nothing is overfilled")
   for siding in 0..layout.siding_rooms.size {
     yard = empty.after(:throw_switches(siding))
-    expect_no_loose_ends(grid_of(drawn(yard, 80 + Int(more_columns), 14 + more_rows % 40)))
+    for (columns, rows) in sizes { expect_no_loose_ends(grid_of(drawn(yard, columns, rows))) }
   }
+}
+
+test "no track has a loose end, on every set of tracks" {
+  set_time_limit(120s)
+  expect_joined_up(each(0..samples.track_count), [(80, 14), (120, 30), (240, 57)])
+}
+
+test "no track has a loose end, at any size" (sample: u8, more_columns: u8, more_rows: u8) {
+  set_time_limit(120s)
+  expect_joined_up(sample % samples.track_count, [(80 + Int(more_columns), 14 + more_rows % 40)])
 }
