@@ -1,7 +1,7 @@
 import ./dealer
 import ./grades { FreshYard, Grade, Number }
 import ./levels
-import ./samples
+import ./helpers
 import ./solver
 import ./yard { Car, Move }
 
@@ -167,7 +167,7 @@ test "every frame shows each car in its order and on its track" (
 
 test "every frame of a run is true, on every set of tracks" {
   set_time_limit(120s)
-  start = samples.with_tracks(each(0..samples.track_count)).start
+  start = helpers.with_tracks(each(0..helpers.track_count)).start
   fullest = start.cars.sidings.find_max_by(cars => cars.size) else panic("a yard has sidings")
   var yard = start.after_all([:throw_switches(fullest), :push_in, :couple])
   while yard.refusal(:pull_out) == :lead_too_short { yard = yard.after(:uncouple) }
@@ -189,7 +189,7 @@ test "smoke doesn't hide the buffer stop on the next track" {
 
 test "every frame of the solver's route is true, on every set of tracks" {
   set_time_limit(120s)
-  var yard = samples.with_tracks(each(0..samples.track_count)).start
+  var yard = helpers.with_tracks(each(0..helpers.track_count)).start
   solution = solver.solve(yard) else panic("it can be finished")
   for move in solution.route(yard) {
     yard = yard.after(move)
@@ -199,7 +199,7 @@ test "every frame of the solver's route is true, on every set of tracks" {
 
 test "a departing train leaves from the front, in order, and the spares stay where they are" {
   set_time_limit(120s)
-  start = samples.with_tracks(each(0..samples.track_count)).start
+  start = helpers.with_tracks(each(0..helpers.track_count)).start
   solution = solver.solve(start) else panic("it can be finished")
   yard = start.after_all(solution.route(start))
   for (columns, rows) in [(80, 14), (170, 38)] {
@@ -255,7 +255,7 @@ fn expect_no_loose_ends(grid: Grid) {
 
 // Draws the empty yard at each size, with the switches set each way.
 fn expect_joined_up(sample: Size, sizes: [(Size, Size)]) {
-  layout = samples.with_tracks(sample).start.layout
+  layout = helpers.with_tracks(sample).start.layout
   empty =
     Yard.of(layout, layout.siding_rooms.map(_ => List<Car>())) else panic("nothing is overfilled")
   for siding in 0..layout.siding_rooms.size {
@@ -266,10 +266,10 @@ fn expect_joined_up(sample: Size, sizes: [(Size, Size)]) {
 
 test "no track has a loose end, on every set of tracks" {
   set_time_limit(120s)
-  expect_joined_up(each(0..samples.track_count), [(80, 14), (120, 30), (240, 57)])
+  expect_joined_up(each(0..helpers.track_count), [(80, 14), (120, 30), (240, 57)])
 }
 
 test "no track has a loose end, at any size" (sample: u8, more_columns: u8, more_rows: u8) {
   set_time_limit(120s)
-  expect_joined_up(sample % samples.track_count, [(80 + Int(more_columns), 14 + more_rows % 40)])
+  expect_joined_up(sample % helpers.track_count, [(80 + Int(more_columns), 14 + more_rows % 40)])
 }

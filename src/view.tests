@@ -1,47 +1,12 @@
-// A Session runs the view with no terminal.
 import ./grades { FreshYard, Grade }
+import ./helpers {
+  MoveKey, Player, Situation, backspace, ctrl_l, engine_column, entries, escape, hinted_key,
+  in_three, in_two, lines_with, screen_after, selected_entry, title, yards_in_play,
+}
 import ./levels
 import ./scores { Scores }
 import ./solver
 import ./yard { Move, Yard, cars_of }
-
-// In the keys that a test types, > and < stand for the arrows that push in and pull out, and ^ and
-// _ for up and down.
-type Player { app: App, session: ui.Session }
-
-fn Player.new(columns: Size = 80, rows: Size = 24) -> Player {
-  Player { app: App.new(Scores.new()), session: ui.Session.new((columns, rows)) }
-}
-
-// Returns the text on the screen afterward.
-fn Player.press(edit self, keys: Str) -> ignorable Text {
-  across = keys.replace(">", "\x1b[C").replace("<", "\x1b[D")
-  @session.send_keys(across.replace("^", "\x1b[A").replace("_", "\x1b[B"), uses_alt: false)
-  @session.render((edit provider) => with ui.View = edit provider { show(edit @app) }).text()
-}
-
-// Lets time pass, and returns the text on the screen afterward.
-fn Player.wait(edit self, time: Duration) -> ignorable Text {
-  for _ in 0..time.ms() / 20 {
-    @session.advance(20ms)
-    @press("")
-  }
-
-  @press("")
-}
-
-fn Player.resize(edit self, columns: Size, rows: Size) -> ignorable Text {
-  @session.resize((columns, rows))
-  @press("")
-}
-
-// Opens the first yard, and then types the keys.
-fn screen_after(keys: Str) -> Text {
-  var player = Player.new()
-  player.press("\r" + keys)
-}
-
-const at_par = "2>cu<1>c"
 
 test "a yard shows its order, its par and its keys" {
   screen = screen_after("")
@@ -50,8 +15,8 @@ test "a yard shows its order, its par and its keys" {
 }
 
 test "a yard can be finished at par, or over it" {
-  expect screen_after(at_par).contains("2 couplings: that's par")
-  expect screen_after(">cu<" + at_par).contains("3 couplings, which is 1 over par")
+  expect screen_after(in_two).contains("2 couplings: that's par")
+  expect screen_after(in_three).contains("3 couplings, which is 1 over par")
 }
 
 test "the arrows throw the switches too, and Caps Lock doesn't matter" {
@@ -71,7 +36,7 @@ test "a refused move says why" {
     (">u", "no cars to uncouple"),
     (">c<2>u", "Siding 2 is full: it holds only 2 cars."),
     (">c<2>c<", "The lead holds only 2 cars behind the engine. Uncouple 1 more"),
-    (at_par + "u", "The train has left."),
+    (in_two + "u", "The train has left."),
   )
 
   expect screen_after(keys).contains(reason)
@@ -111,27 +76,12 @@ test "the list takes no keys in a terminal that starts too small, and q quits as
   expect player.session.has_quit()
 }
 
-// Returns the key that the hint on this screen names.
-fn hinted_key(screen: Str) -> Text {
-  (_, some(hint)) = screen.cut_text("Hint: ") else panic("there's no hint in {screen}")
-  (_, some(rest)) = hint.cut('(') else panic("the hint names no key")
-  rest.cut(')').0.replace("→", ">").replace("←", "<")
-}
-
-// Presses the keys that the hints name until the yard is finished, and returns the last screen.
-fn Player.follow_hints(edit self) -> Text {
-  loop {
-    screen = @press(hinted_key(@press("h")))
-    if screen.contains("next yard") { return screen }
-  }
-}
-
 test "a hint names the next key and what it's for" {
   screen = screen_after("h")
   expect screen.contains("Hint: throw the switches (2), to pick up 1 car from siding 2.")
   expect screen.contains("You can still make par.")
   expect screen_after("2>ch").contains("Hint: uncouple (u), to leave 1 car in siding 2.")
-  expect screen_after(at_par + "h").contains("The train has left.")
+  expect screen_after(in_two + "h").contains("The train has left.")
 }
 
 test "after a mistake, the hints lead to the finish that they promise" {
@@ -150,31 +100,14 @@ test "the list shows every yard, and wraps around" {
 }
 
 test "a finish sets the best score, and a worse one leaves it" {
-  expect screen_after(">cu<" + at_par).contains("Best 3")
-  expect screen_after(">cu<" + at_par + "r" + at_par).contains("Best 2")
-  expect screen_after(at_par + "r>cu<" + at_par).contains("Best 2")
-  expect screen_after(at_par + "y").contains("1 of 12 at par")
+  expect screen_after(in_three).contains("Best 3")
+  expect screen_after(in_three + "r" + in_two).contains("Best 2")
+  expect screen_after(in_two + "r" + in_three).contains("Best 2")
+  expect screen_after(in_two + "y").contains("1 of 12 at par")
 }
 
 test "a yard that's left unfinished is there on coming back" {
   expect screen_after(">cy_\ry^\r") == screen_after(">c")
-}
-
-fn Player.yard(self) -> Yard { @app.play?.game.yard else panic("the list is showing") }
-
-fn Player.shows_count(edit self, couplings: Size) -> Bool {
-  @press("").contains("Couplings {couplings} ")
-}
-
-// Whether the engine is in this siding, counting from 1, with just these cars behind it.
-fn Player.has_train(self, siding: Size, cars: Str) -> Bool {
-  yard = @yard()
-  yard.is_pushed_in and yard.route + 1 == siding and yard.cars.train == cars_of(cars)
-}
-
-fn yards_in_play(list: Str) -> List<Text> {
-  names = levels.all.map(level => level.name)
-  names.filter(name => list.lines().any(row => row.contains(name) and row.contains("in play")))
 }
 
 test "leaving a second yard keeps the first" {
@@ -202,7 +135,7 @@ test "all twelve yards can be in play, each until there's nothing left to undo" 
 
 test "going on to the next yard brings back its attempt" {
   var player = Player.new(80, 22)
-  expect player.press("_\r2>cy_\r>y^^\r" + at_par + "n").contains("Creamery Spur")
+  expect player.press("_\r2>cy_\r>y^^\r" + in_two + "n").contains("Creamery Spur")
   expect player.shows_count(1) and player.has_train(2, "VC")
 
   list = player.press("y")
@@ -233,11 +166,9 @@ test "undo goes back through several restarts, after a visit to the list" {
   expect player.shows_count(1) and player.has_train(2, "C.")
 }
 
-const in_three = "2>cucu<1>c"
-
 test "taking back the restart of a finished yard shows that finish again" {
   var player = Player.new(80, 22)
-  expect player.press("\r" + in_three + "r" + at_par).contains("Couplings 2   Par 2   Best 2")
+  expect player.press("\r2>cucu<1>cr" + in_two).contains("Couplings 2   Par 2   Best 2")
   player.press("z".repeat(8))
   expect player.shows_count(0) and player.yard() == levels.all[0].start
 
@@ -251,7 +182,7 @@ test "taking back the restart of a finished yard shows that finish again" {
 test "a warning about the scores has its row to itself, when a finish is shown again" {
   var player = Player.new(80, 22)
   player.app.score_trouble = "No room."
-  expect player.press("\r" + at_par + "rz").lines()[19].trim() == "No room."
+  expect player.press("\r" + in_two + "rz").lines()[19].trim() == "No room."
 }
 
 test "help says that undo takes back a restart" {
@@ -270,7 +201,7 @@ test "help tells of the run, and still shows its first and last lines" {
 
 test "n opens the next yard only after a finish" {
   expect screen_after("n") == screen_after("")
-  expect screen_after(at_par + "n").contains("Creamery Spur")
+  expect screen_after(in_two + "n").contains("Creamery Spur")
 }
 
 test "following the hints makes par in every yard, on the smallest terminal" {
@@ -288,12 +219,12 @@ test "following the hints makes par in every yard, on the smallest terminal" {
 
 test "only a finished yard offers the solver's route" {
   expect screen_after("s") == screen_after("")
-  expect screen_after(at_par).contains("s watch the solver's route")
+  expect screen_after(in_two).contains("s watch the solver's route")
 }
 
 test "the replay runs by itself and makes par, without touching the player's score" {
   var player = Player.new()
-  expect player.press("\r>cu<" + at_par + "s").contains("Move 0 of 8")
+  expect player.press("\r" + in_three + "s").contains("Move 0 of 8")
   screen = player.wait(7s)
   expect screen.contains("Move 8 of 8") and screen.contains("2 couplings: that's par")
   expect player.press("s").contains("Couplings 3   Par 2   Best 3")
@@ -301,19 +232,13 @@ test "the replay runs by itself and makes par, without touching the player's sco
 
 test "the replay can be paused, stepped and restarted" {
   var player = Player.new()
-  player.press("\r" + at_par + "s ")
+  player.press("\r" + in_two + "s ")
   expect player.wait(2s).contains("Move 0 of 8")
   expect player.press("<>>>").contains("Coupled up.")
   expect player.press("<").contains("Move 2 of 8")
   expect player.press(">>>>>>>>>").contains("Move 8 of 8")
   player.press("r")
   expect player.wait(1s).contains("Move 1 of 8")
-}
-
-// The column of the engine in the yard, below the one that shows the order.
-fn engine_column(screen: Str) -> Int? {
-  line = try screen.lines()[4..].first_where(line => line.contains("◢"))
-  line.cut_text("◢").0.char_count()
 }
 
 test "the train runs into the siding and back, and then the timer stops" {
@@ -330,7 +255,7 @@ test "the train runs into the siding and back, and then the timer stops" {
 
 test "a finished train leaves the yard, and undo brings it back" {
   var player = Player.new()
-  expect engine_column(player.press("\r" + at_par)) is not none
+  expect engine_column(player.press("\r" + in_two)) is not none
   expect engine_column(player.wait(4s)) is none
   expect engine_column(player.press("z")) is not none
 }
@@ -357,22 +282,10 @@ test "no keys or sizes break the screen, or spoil a best score" (
 ) {
   keys = "\r1234>>><<<cccuuu^_zhrsnyf? ".char_list()
   var player = Player.new()
-  player.press("\r" + at_par)
+  player.press("\r" + in_two)
   player.resize(columns, rows % 64)
   for choice in choices.first_items(60) { player.press("{keys[choice % keys.size]}") }
   expect player.app.scores.best("Primrose Halt") == 2
-}
-
-// The keys that lead to each screen.
-table Screen    | keys: Str {
-  list          | "\r>cy"
-  yard          | "\r2>cu<1>"
-  restarted     | "\r>cr"
-  finish        | "\r2>cu<1>c"
-  paused_replay | "\r2>cu<1>cs >"
-  help          | "\r>?"
-  fresh_yards   | "f_>45"
-  fresh_yard    | "f\r>"
 }
 
 type Narrow = Size where it < 80
@@ -384,17 +297,17 @@ test "on any screen, keys in a terminal that's too small might as well not have 
   choices: List<u8>,
 ) {
   set_time_limit(120s)
-  screen = each(Screen.all)
+  situation = each(Situation.all)
   var player = Player.new(80, 22), untouched = Player.new(80, 22)
-  player.press(screen.keys)
-  untouched.press(screen.keys)
+  player.press(situation.keys)
+  untouched.press(situation.keys)
 
   notice = match size {
     :narrow(columns, rows) => player.resize(columns, rows % 64)
     :short(columns, rows) => player.resize(columns, rows)
   }
 
-  keys = "\r\x1b\x7f12><cCu^_zhrsnyf? ".char_list()
+  keys = "\r{escape}{backspace}12><cCu^_zhrsnyf? ".char_list()
   for choice in choices.first_items(10) {
     expect player.press("{keys[choice % keys.size]}") == notice
   }
@@ -407,12 +320,12 @@ test "on any screen, keys in a terminal that's too small might as well not have 
 
 test "q quits from every screen, however small the terminal is" {
   var player = Player.new()
-  screen = each(Screen.all)
-  player.press(screen.keys)
+  situation = each(Situation.all)
+  player.press(situation.keys)
   (columns, rows) = each((80, 22), (79, 22), (20, 1), (0, 0))
   expect player.resize(columns, rows).contains("q quit") == (rows > 0)
   key = each("q", "Q")
-  if columns == 80 and screen is not :finish | :paused_replay | :fresh_yards {
+  if columns == 80 and situation is not :finish | :paused_replay | :fresh_yards {
     expect player.press(key).contains(asks_of_one) and not player.session.has_quit()
   }
 
@@ -444,16 +357,6 @@ type Step =
   | go_to(SmallYard)
 
 type Steps = List<Step> where it.size <= 25
-
-table MoveKey | key: Str | move: Move {
-  first       | "1"      | :throw_switches(0)
-  second      | "2"      | :throw_switches(1)
-  third       | "3"      | :throw_switches(2)
-  push_in     | ">"      | :push_in
-  couple      | "c"      | :couple
-  uncouple    | "u"      | :uncouple
-  pull_out    | "<"      | :pull_out
-}
 
 type Entry = made(Move) | ran(to: Size) | restarted
 
@@ -638,22 +541,6 @@ test "a wasted coupling follows its yard through a visit to another, a replay, u
   play_beside_logbook(wasted + elsewhere + again)
 }
 
-// The lines on the screen that have this text, with single spaces between their words.
-fn lines_with(screen: Str, text: Str) -> List<Text> {
-  screen.lines().filter(line => line.contains(text)).map(line => line.words().list().join(" "))
-}
-
-fn entries(fresh_screen: Str) -> List<Text> { lines_with(fresh_screen, "of 999 at par") }
-
-fn selected_entry(fresh_screen: Str) -> Text { lines_with(fresh_screen, "▶").join("\n") }
-
-fn title(screen: Str) -> Text { screen.lines()[0].words().list().join(" ") }
-
-// Starts the program again, on these scores.
-fn Player.with_scores(take scores: Scores) -> Player {
-  Player { app: App.new(scores), session: ui.Session.new((80, 22)) }
-}
-
 test "the list and the help mention f, and Esc or y comes back from the fresh yards" {
   var player = Player.new(80, 22)
   list = player.press("_")
@@ -662,8 +549,8 @@ test "the list and the help mention f, and Esc or y comes back from the fresh ya
 
   fresh = player.press("?f")
   expect title(fresh) == "Fresh yards" and title(player.press("?")) == "How to play"
-  expect player.press("\x1b") == fresh
-  expect player.press(each("y", "\x1b")) == list
+  expect player.press(escape) == fresh
+  expect player.press(each("y", escape)) == list
 }
 
 test "a fresh yard has hints, a replay, a next yard and a best of its own" {
@@ -681,7 +568,7 @@ test "a fresh yard has hints, a replay, a next yard and a best of its own" {
   expect player.press("").contains("3 couplings: that's par")
   expect title(player.press("sn")) == "Easy 2 Couplings 0 Par 4"
   expect selected_entry(player.press("y")) == "▶ Easy 2 Par 4 Best - 1 of 999 at par"
-  expect title(player.press("\x1b")) == "Freight Yard Sorting 0 of 12 at par"
+  expect title(player.press(escape)) == "Freight Yard Sorting 0 of 12 at par"
 
   var again = Player.with_scores(player.app.scores)
   expect selected_entry(again.press("f")) == "▶ Easy 2 Par 4 Best - 1 of 999 at par"
@@ -731,7 +618,7 @@ test "each grade starts at its lowest number with no best, or at 1, and stays as
   ]
 
   moved = player.press(">>_<")
-  expect player.press("y\r" + at_par + "nyf") == moved
+  expect player.press("y\r" + in_two + "nyf") == moved
 }
 
 test "a warning about the scores shows on the fresh yards, and after a finish there" {
@@ -751,7 +638,6 @@ test "a number gives the same yard whether it's typed or reached, at any size" {
   expect player.yard() == typist.yard() and player.resize(80, 22) == typist.press("")
 }
 
-const backspace = "\x7f"
 const bad_digit = "Numbers go from 1 to 999."
 
 test "digits type a number, and Backspace takes them back" {
@@ -760,7 +646,7 @@ test "digits type a number, and Backspace takes them back" {
     ("f0", "Easy 1 Par 3", true),
     ("5678", "Easy 567 Par 5", true),
     (backspace, "Easy 56 Par 4", false),
-    ("\x7f\x7f", "Easy 1 Par 3", false),
+    (backspace + backspace, "Easy 1 Par 3", false),
     ("7_^8", "Easy 8 Par 4", false),
     ("10", "Easy 810 Par 5", false),
     (">", "Easy 811 Par 3", false),
@@ -773,7 +659,6 @@ test "digits type a number, and Backspace takes them back" {
 
 test "any other key ends the typing, and keeps the number" {
   var player = Player.new(80, 22)
-  ctrl_l = "\x0c"
   screen = player.press("f1234" + each("x", "\t", ctrl_l, "?5", "yf", "\ry", "><"))
   expect selected_entry(screen).starts_with("▶ Easy 123 ") and not screen.contains(bad_digit)
   expect player.press(backspace) == screen
@@ -785,7 +670,7 @@ test "a key that's ignored in a terminal that's too small doesn't end the typing
   var player = Player.new(80, 22)
   before = player.press("f4")
   player.resize(60, 15)
-  player.press(each("_5\r", "\x0c", "?"))
+  player.press(each("_5\r", ctrl_l, "?"))
   expect player.resize(80, 22) == before
   expect selected_entry(player.press("2")).starts_with("▶ Easy 42 ")
 }
@@ -856,7 +741,7 @@ test "fresh yards are kept in play apart from each other, and from the twelve" {
 
 test "a fresh yard is in play until it's finished or undone, and going on brings it back" {
   var player = Player.new(80, 22)
-  expect numbers_in_play(player.press("f2\r>y<\r>\x1b_2\r2y^"))
+  expect numbers_in_play(player.press("f2\r>y<\r>{escape}_2\r2y^"))
     == ["In play: 1, 2", "In play: 2", "None in play"]
 
   player.press("\r")
@@ -897,12 +782,6 @@ test "the fresh yards screen takes no keys in a terminal that's too small" {
   player.resize(60, 15)
   player.press("_5\r")
   expect player.resize(80, 22) == before
-}
-
-// Returns the message that's showing after the keys.
-fn Player.told(edit self, keys: Str) -> Text {
-  lines = @press(keys).lines().map(line => Text(line.trim()))
-  lines[lines.size - 4]
 }
 
 test "a number runs the train to another siding, and hints and the replay go by single moves" {
@@ -1022,7 +901,7 @@ test "the question counts the open yard too, and Esc leaves the help showing" {
   var player = Player.new(80, 22)
   help = player.press("\r>yf\r>?")
   expect player.press("q").contains(asks_of_two) and not player.session.has_quit()
-  expect player.press("\x1b") == help and title(help) == "How to play"
+  expect player.press(escape) == help and title(help) == "How to play"
 }
 
 test "a yard that's reopened counts once, and not at all when it's finished or undone" {
@@ -1037,14 +916,14 @@ test "a yard that's reopened counts once, and not at all when it's finished or u
 
 test "on any screen, any other key only takes the question away" {
   set_time_limit(120s)
-  screen = each(Screen.all)
+  situation = each(Situation.all)
   var player = Player.new(80, 22), untouched = Player.new(80, 22)
-  keys = "_\r>y^" + screen.keys
+  keys = "_\r>y^" + situation.keys
   player.press(keys)
   before = untouched.press(keys)
 
-  (ctrl_l, ctrl_q, ctrl_z, shift_up) = ("\x0c", "\x11", "\x1a", "\x1b[1;2A")
-  plain_keys = "\r\x1b\x7f\t12><cCu^_zhrsnyf? ".char_list().map(key => "{key}")
+  (ctrl_q, ctrl_z, shift_up) = ("\x11", "\x1a", "\x1b[1;2A")
+  plain_keys = "\r{escape}{backspace}\t12><cCu^_zhrsnyf? ".char_list().map(key => "{key}")
   for key in plain_keys + [ctrl_l, ctrl_q, ctrl_z, shift_up] {
     expect player.press("q").contains("in play? q quits.") and not player.session.has_quit()
     expect player.press(key) == before
@@ -1057,7 +936,7 @@ test "on any screen, any other key only takes the question away" {
 
 test "the question outlasts a running replay and a terminal that's too small" {
   var player = Player.new(80, 22)
-  player.press("_\r>y^\r" + at_par + "sq")
+  player.press("_\r>y^\r" + in_two + "sq")
   expect player.wait(2s).contains(asks_of_one)
   player.resize(60, 15)
   player.press("z")
@@ -1067,7 +946,7 @@ test "the question outlasts a running replay and a terminal that's too small" {
 test "the question doesn't hide a warning about the scores" {
   var player = Player.new(80, 22)
   player.app.score_trouble = "No room."
-  screen = player.press("_\r>y^" + each("", "f", "\r" + at_par) + "q")
+  screen = player.press("_\r>y^" + each("", "f", "\r" + in_two) + "q")
   expect screen.contains(asks_of_one) and screen.contains("No room.")
 }
 
@@ -1090,17 +969,20 @@ fn promise_in(hint: Str) -> (Int, Int) {
 
 // Follows the hints to the finish. Each has to agree with the first for its siding, and the train
 // has to leave that siding, or finish, with the cars that they said.
-fn Player.hold_hints_to_their_word(edit self) {
+fn hold_hints_to_their_word(edit player: Player) {
   var promised: (Int, Int)? = none
-  while not @yard().is_finished() {
-    hint = @told("h")
+  while not player.yard().is_finished() {
+    hint = player.told("h")
     (siding, gain) = promise_in(hint)
-    goal = (siding, @yard().cars.train.size + gain)
+    goal = (siding, player.yard().cars.train.size + gain)
     expect goal == (promised else goal)
 
-    @press(hinted_key(hint))
-    has_left = hint.contains("pull out") or @yard().is_finished()
-    if has_left { expect (@yard().route + 1, @yard().cars.train.size) == goal }
+    player.press(hinted_key(hint))
+    has_left = hint.contains("pull out") or player.yard().is_finished()
+    if has_left {
+      expect (player.yard().route + 1, player.yard().cars.train.size) == goal
+    }
+
     promised = if has_left { none } else { goal }
   }
 }
@@ -1114,7 +996,7 @@ test "the hints leave and pick up just the cars that they said they would" {
   )
 
   player.press(keys)
-  player.hold_hints_to_their_word()
+  hold_hints_to_their_word(edit player)
   expect title(player.press("")) == finish
 }
 
@@ -1126,5 +1008,5 @@ test "in any fresh yard, and after any moves, the hints' words hold" (
   var player = Player.new(80, 22)
   player.press("f" + "_".repeat(Int(fresh.grade)) + "{fresh.number}\r")
   for pressed in moves.first_items(20) { player.press(pressed.key) }
-  player.hold_hints_to_their_word()
+  hold_hints_to_their_word(edit player)
 }

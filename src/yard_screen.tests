@@ -1,12 +1,12 @@
-import ./samples
+import ./helpers
 import ./yard { Car }
 
 // The order is drawn larger from 110 by 34, which leaves the yard fewer rows.
 test "every yard fits with its order above it, at the sizes that are tightest" {
   set_time_limit(120s)
   (columns, rows) = each((80, 22), (109, 22), (110, 33), (110, 34), (80, 70), (300, 22))
-  for at in 0..samples.track_count {
-    level = samples.with_tracks(at)
+  for at in 0..helpers.track_count {
+    level = helpers.with_tracks(at)
     var frame = Frame.new((columns, rows))
     draw_order_and_yard(edit frame, level.start, Motion.standing())
     lines = frame.text().lines().map(line => Text(line))
