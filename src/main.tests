@@ -2,6 +2,9 @@
 import sockets { FakeSignals }
 import system { FakeDisk, FakeEnv, FakeLog, FakeStdin, FakeStdout }
 import unix { FakeTerminal }
+import ./helpers { key_codes }
+
+const ctrl_c = "\x03"
 
 with Env = FakeEnv { vars: Map.of_pairs([("HOME", "/home/ann")]), arguments: [] },
   Fs, Disk, FileInfo, FileControl = FakeDisk.new(),
@@ -22,13 +25,13 @@ test "q quits, and the terminal is put back" {
 
 test "Ctrl-C isn't a success" {
   run_as_written()
-  Stdin.after(1s, "\x03")
+  Stdin.after(1s, ctrl_c)
   expect main() == 130
 }
 
 test "in a terminal that's too small, q and Ctrl-C quit as usual" {
   run_as_written()
-  (key, exit_code) = each(("q", 0), ("\x03", 130))
+  (key, exit_code) = each(("q", 0), (ctrl_c, 130))
   Terminal.after(1s, 80, 21)
   Stdin.after(2s, "\r")
   Stdin.after(3s, key)
@@ -50,15 +53,15 @@ test "it says so if there's no terminal" {
 
 test "with a yard in play, it takes a second q to quit, but only one Ctrl-C" {
   run_as_written()
-  (keys, exit_code) = each(("qq", 0), ("q\x03", 130), ("qx\x03", 130), ("\x03", 130))
-  Stdin.after(1s, "\r\x1b[C")
+  (keys, exit_code) = each(("qq", 0), ("q" + ctrl_c, 130), ("qx" + ctrl_c, 130), (ctrl_c, 130))
+  Stdin.after(1s, key_codes("\r>"))
   Stdin.after(2s, keys)
   expect main() == u8(exit_code) and Terminal.mode is :normal
 }
 
 test "a signal doesn't wait for the question to be answered" {
   run_as_written()
-  Stdin.after(1s, "\r\x1b[Cq")
+  Stdin.after(1s, key_codes("\r>q"))
   Signals.after(2s, :term)
   _ = main()
   expect Stdout.out.contains("Quit and lose") and Signals.exit_signal == :term

@@ -6,19 +6,15 @@ import server/scenarios {
 }
 import ./dealer
 import ./grades { FreshYard, Grade }
+import ./helpers { entries, in_three, in_two, key_codes }
 import ./levels
 import ./main as program
 import ./solver
 
 const saved_at = "state/freight-yard/scores.json"
 const mend_it = "Can't save scores. Mend or remove the file: "
-
-// The keys that open and finish the first yard, whose par is 2.
-const in_two = "\r2\x1b[Ccu\x1b[D1\x1b[Cc"
-const in_three = "\r\x1b[Ccu\x1b[D2\x1b[Ccu\x1b[D1\x1b[Cc"
-
-const second_yard_in_three =
-  "\x1b[B\r2\x1b[Cc\x1b[D1\x1b[Cu\x1b[D2\x1b[Cu\x1b[D1\x1b[Cc\x1b[D2\x1b[Cc"
+const creamery_spur_in_three = "2>c<1>u<2>u<1>c<2>c"
+const easy_1_in_three = "3>c1u2c1c"
 
 fn on_machine(files: [(Str, [u8])] = [], state_folder: Str = "state", scene: fn()) {
   scenarios.run(
@@ -36,9 +32,11 @@ fn screen(game: HostProcess) -> Text {
   pane.frame(0).text()
 }
 
+fn send(game: HostProcess, keys: Str) { game.type_text(key_codes(keys)) }
+
 // Types the keys, and waits for the screen to show the text.
 fn press(game: HostProcess, keys: Str, expected: Str) {
-  game.type_text(keys)
+  send(game, keys)
   expect becomes_true(5s, () => screen(game).contains(expected))
 }
 
@@ -49,7 +47,7 @@ fn start_game() -> HostProcess {
 }
 
 fn quit(game: HostProcess) -> Int? {
-  game.type_text("q")
+  send(game, "q")
   game.wait_for_exit(5s)
 }
 
@@ -64,13 +62,13 @@ fn saved_best(yard_name: Str) -> Size? {
 
 test "a score that has been shown survives a power cut" with scenarios {
   on_machine(() => {
-    press(start_game(), in_three, "Best 3")
+    press(start_game(), "\r" + in_three, "Best 3")
     power_loss()
 
     // The next run starts at the first yard that hasn't been finished.
     again = start_game()
     press(again, "", "▶ 2  Creamery Spur")
-    press(again, "\x1b[A\r", "Best 3")
+    press(again, "^\r", "Best 3")
     expect quit(again) == 0
   })
 }
@@ -78,8 +76,8 @@ test "a score that has been shown survives a power cut" with scenarios {
 test "going back to an earlier, worse finish leaves the saved best alone" with scenarios {
   on_machine(() => {
     game = start_game()
-    press(game, "\r2\x1b[Ccucu\x1b[D1\x1b[Cc", "Best 3")
-    press(game, "r2\x1b[Ccu\x1b[D1\x1b[Cc", "Couplings 2   Par 2   Best 2")
+    press(game, "\r2>cucu<1>c", "Best 3")
+    press(game, "r" + in_two, "Couplings 2   Par 2   Best 2")
     press(game, "z".repeat(9), "Couplings 3   Par 2   Best 2")
     expect quit(game) == 0 and saved_best("Primrose Halt") == 2
   })
@@ -89,8 +87,8 @@ test "two copies that finish at once keep the better score" with scenarios {
   on_machine(() => {
     (first, second) = (start_game(), start_game())
     (first_keys, second_keys) = each((in_two, in_three), (in_three, in_two))
-    first.type_text(first_keys)
-    second.type_text(second_keys)
+    send(first, "\r" + first_keys)
+    send(second, "\r" + second_keys)
     expect quit(first) == 0 and quit(second) == 0
     expect saved_best("Primrose Halt") == 2
   })
@@ -99,7 +97,7 @@ test "two copies that finish at once keep the better score" with scenarios {
 test "the score of a yard that this version doesn't have is kept" with scenarios {
   on_machine([(saved_at, `{"best_by_yard":{"Old Wharf":7}}`)], () => {
     game = start_game()
-    press(game, in_two, "Best 2")
+    press(game, "\r" + in_two, "Best 2")
     expect quit(game) == 0 and saved_best("Old Wharf") == 7 and saved_best("Primrose Halt") == 2
   })
 }
@@ -108,7 +106,7 @@ test "a damaged file is reported and left alone, and the game can still be playe
   on_machine([(saved_at, "shopping list")], () => {
     game = start_game()
     press(game, "", mend_it)
-    press(game, in_two, "Best 2")
+    press(game, "\r" + in_two, "Best 2")
     expect screen(game).contains(mend_it)
     expect quit(game) == 1 and read_file(saved_at) == "shopping list"
   })
@@ -118,7 +116,7 @@ test "a save that failed is tried again on quitting" with scenarios {
   on_machine(() => {
     game = start_game()
     set_disk_fault(:full)
-    press(game, in_two, "Can't save your scores")
+    press(game, "\r" + in_two, "Can't save your scores")
     set_disk_fault(:ok)
     expect quit(game) == 0 and saved_best("Primrose Halt") == 2
   })
@@ -128,8 +126,8 @@ test "two copies that finish different yards at once keep both scores" with scen
   on_machine(() => {
     (first, second) = (start_game(), start_game())
     simulate(only: [], () => {
-      first.type_text(in_two + "q")
-      second.type_text(second_yard_in_three + "q")
+      send(first, "\r" + in_two + "q")
+      send(second, "_\r" + creamery_spur_in_three + "q")
       expect first.wait_for_exit(1m) == 0 and second.wait_for_exit(1m) == 0
     })
 
@@ -141,7 +139,7 @@ test "whatever fails during a save, the file has the old scores or the new ones"
   on_machine([(saved_at, `{"best_by_yard":{"Old Wharf":7,"Primrose Halt":3}}`)], () => {
     game = start_game()
     (shown, exit_code) = simulate(() => {
-      game.type_text("\x1b[A" + in_two)
+      send(game, "^\r" + in_two)
       _ = becomes_true(5s, () => screen(game).contains("Best 2"))
       (screen(game), quit(game))
     })
@@ -163,7 +161,7 @@ test "scores that were put back during a game are shown once it has saved" with 
     game = start_game()
     press(game, "", mend_it)
     write_file(saved_at, `{"best_by_yard":{"Primrose Halt":2,"Creamery Spur":3}}`)
-    press(game, in_three, "Couplings 3   Par 2   Best 2")
+    press(game, "\r" + in_three, "Couplings 3   Par 2   Best 2")
     press(game, "y", "2 of 12 at par")
   })
 }
@@ -171,8 +169,8 @@ test "scores that were put back during a game are shown once it has saved" with 
 test "a worse finish isn't shown as the best, after another copy has made par" with scenarios {
   on_machine(() => {
     (first, second) = (start_game(), start_game())
-    press(first, in_two, "Best 2")
-    press(second, in_three, "Couplings 3   Par 2   Best 2")
+    press(first, "\r" + in_two, "Best 2")
+    press(second, "\r" + in_three, "Couplings 3   Par 2   Best 2")
   })
 }
 
@@ -180,7 +178,7 @@ test "the warning says that the disk is full, with the scores in their usual pla
   on_machine(state_folder: "home/annabel/.local/state", () => {
     game = start_game()
     set_disk_fault(:full)
-    press(game, in_two, "the disk is full")
+    press(game, "\r" + in_two, "the disk is full")
   })
 }
 
@@ -227,7 +225,7 @@ test "after a save, the list and the file both have the best of every score" (
   on_machine([(saved_at, contents.bytes)], () => {
     game = start_game()
     write_file(saved_at, json.encode(scores_of(meanwhile)))
-    press(game, (if makes_par { in_two } else { in_three }) + "y", "of 12 at par")
+    press(game, "\r" + (if makes_par { in_two } else { in_three }) + "y", "of 12 at par")
     expect becomes_true(5s, () => listed_best(screen(game), "Primrose Halt") is not none)
 
     list = screen(game)
@@ -275,7 +273,7 @@ test "whatever goes wrong and wherever the scores are, the player is told why an
       :cut_short | :from_later => press(game, "", fault.reason)
     }
 
-    press(game, in_two, "Best 2")
+    press(game, "\r" + in_two, "Best 2")
     is_damaged = fault is :cut_short | :from_later
     expect screen(game).contains(if is_damaged { mend_it } else { "Can't save your scores: " })
     expect screen(game).contains(fault.reason)
@@ -290,20 +288,14 @@ fn hinted_keys(grade: Grade) -> Text {
   solution = solver.solve(start) else panic("it can be finished")
   keys = solution.route(start).map(move => match move {
     :throw_switches(siding) => "{siding + 1}"
-    :push_in => "\x1b[C"
+    :push_in => ">"
     :couple => "c"
     :uncouple => "u"
-    :pull_out => "\x1b[D"
+    :pull_out => "<"
     :run_to(_) => panic("hints go by single moves")
   })
 
   keys.join("")
-}
-
-fn fresh_entries(game: HostProcess) -> List<Text> {
-  shown = screen(game)
-  rows = shown.lines().filter(line => line.contains("of 999 at par"))
-  rows.map(row => row.words().list().join(" "))
 }
 
 test "a fresh yard's best is saved beside the scores from before there were any" with scenarios {
@@ -315,8 +307,8 @@ test "a fresh yard's best is saved beside the scores from before there were any"
     again = start_game()
     press(again, "", "1 of 12 at par")
     press(again, "f", "▶ Easy 2 ")
-    press(again, "\x1b[D", "▶ Easy 1 ")
-    expect fresh_entries(again)[0] == "▶ Easy 1 Par 3 Best 3 ★ 1 of 999 at par"
+    press(again, "<", "▶ Easy 1 ")
+    expect entries(screen(again))[0] == "▶ Easy 1 Par 3 Best 3 ★ 1 of 999 at par"
   })
 }
 
@@ -325,13 +317,13 @@ test "two copies that finish fresh yards at once keep both, and a third starts a
   set_time_limit(120s)
   on_machine(() => {
     (first, second) = (start_game(), start_game())
-    first.type_text("f\r" + hinted_keys(:easy))
-    second.type_text("f\x1b[B\r" + hinted_keys(:medium))
+    send(first, "f\r" + hinted_keys(:easy))
+    send(second, "f_\r" + hinted_keys(:medium))
     expect quit(first) == 0 and quit(second) == 0
 
     third = start_game()
     press(third, "f", "Hard 1 ")
-    expect fresh_entries(third) == [
+    expect entries(screen(third)) == [
       "▶ Easy 2 Par 4 Best - 1 of 999 at par",
       "Medium 2 Par 7 Best - 1 of 999 at par",
       "Hard 1 Par 9 Best - 0 of 999 at par",
@@ -344,22 +336,22 @@ test "scores that a save brings in show on the fresh yards, but move no number" 
   on_machine(() => {
     game = start_game()
     write_file(saved_at, `{"best_by_yard":{"Medium 1":6}}`)
-    press(game, in_two + "yf", "Hard 1 ")
-    expect fresh_entries(game)[1] == "Medium 1 Par 6 Best 6 ★ 1 of 999 at par"
+    press(game, "\r" + in_two + "yf", "Hard 1 ")
+    expect entries(screen(game))[1] == "Medium 1 Par 6 Best 6 ★ 1 of 999 at par"
   })
 }
 
 test "a finish that matches the best is saved over an older file that was put back" with scenarios {
   on_machine(() => {
     game = start_game()
-    press(game, in_three, "Best 3")
+    press(game, "\r" + in_three, "Best 3")
     press(game, "y", "0 of 12 at par")
     older = read_file(saved_at) else panic("it was saved")
-    press(game, in_two, "Best 2")
+    press(game, "\r" + in_two, "Best 2")
     press(game, "y", "1 of 12 at par")
     write_file(saved_at, older)
 
-    press(game, in_two, "Couplings 2   Par 2   Best 2")
+    press(game, "\r" + in_two, "Couplings 2   Par 2   Best 2")
     expect saved_best("Primrose Halt") == 2 and not screen(game).contains("Can't")
     expect quit(game) == 0
 
@@ -371,12 +363,12 @@ test "a finish that matches the best is saved over an older file that was put ba
 test "a finish that misses the best saves every best, after the file was deleted" with scenarios {
   on_machine(() => {
     game = start_game()
-    press(game, in_two, "Best 2")
-    press(game, "yf\r3\x1b[Cc1u2c1c", "Couplings 3   Par 3   Best 3")
+    press(game, "\r" + in_two, "Best 2")
+    press(game, "yf\r" + easy_1_in_three, "Couplings 3   Par 3   Best 3")
     press(game, "yy", "1 of 12 at par")
     remove_file(saved_at)
 
-    press(game, in_three, "Couplings 3   Par 2   Best 2")
+    press(game, "\r" + in_three, "Couplings 3   Par 2   Best 2")
     expect saved_best("Primrose Halt") == 2 and saved_best("Easy 1") == 3
   })
 }
@@ -414,7 +406,7 @@ test "whatever has become of the file, each finish leaves it with the best of ev
 
       bests = better_of(bests, [extra, none, none, none])
       best = scores_of(bests).best("Primrose Halt") else panic("it was just finished")
-      keys = "\r2\x1b[C" + "cu".repeat(1 + extra) + "1c"
+      keys = "\r2>" + "cu".repeat(1 + extra) + "1c"
       press(game, keys, "Couplings {2 + extra}   Par 2   Best {best}")
       expect read_file(saved_at).map(saved => json.decode_saved<Scores>(saved)) == scores_of(bests)
       expect not screen(game).contains("Can't")
@@ -427,10 +419,10 @@ test "looking at a finish or its replay doesn't save again, but coming back to i
     with scenarios {
   on_machine(() => {
     game = start_game()
-    press(game, in_two, "Best 2")
+    press(game, "\r" + in_two, "Best 2")
     remove_file(saved_at)
     press(game, "hc?", "How to play")
-    press(game, "?s \x1b[C", "Move 1 of 8")
+    press(game, "?s >", "Move 1 of 8")
     press(game, "s", "n next yard")
     expect read_file(saved_at) is none
 
@@ -443,7 +435,7 @@ test "a file of no bytes counts as no scores, and is saved over" with scenarios 
   on_machine([(saved_at, "")], () => {
     game = start_game()
     expect not screen(game).contains("Can't")
-    press(game, in_two, "Best 2")
+    press(game, "\r" + in_two, "Best 2")
     expect not screen(game).contains("Can't") and quit(game) == 0
     expect listed_best(screen(start_game()), "Primrose Halt") == 2
   })
@@ -455,7 +447,7 @@ test "the player is told to mend or remove a damaged file, and then quitting sav
     game = start_game()
     warning = mend_it + "must be JSON, but ends too soon"
     expect screen(game).lines()[22].starts_with(warning)
-    press(game, in_two, "Best 2")
+    press(game, "\r" + in_two, "Best 2")
     expect screen(game).lines()[21].starts_with(warning) and read_file(saved_at) == damaged
 
     remove_file(saved_at)
@@ -500,7 +492,7 @@ test "any damaged file is kept and has advice, and once that's taken, the run's 
     game = start_game()
     expect screen(game).contains(mend_it) == is_there_at_start
     write_file(saved_at, contents)
-    press(game, in_two, "Best 2")
+    press(game, "\r" + in_two, "Best 2")
     expect screen(game).contains(mend_it)
     press(game, "yf", "Hard 1 ")
     expect screen(game).contains(mend_it) and read_file_bytes(saved_at) == contents
@@ -513,7 +505,7 @@ test "any damaged file is kept and has advice, and once that's taken, the run's 
     }
 
     if finishes_again {
-      press(game, "\r3\x1b[Cc1u2c1c", "Best 3")
+      press(game, "\r" + easy_1_in_three, "Best 3")
       expect screen(game).contains(mend_it) == (remedy is :ignored)
       expect remedy is :ignored or (saved_best("Primrose Halt") == 2 and saved_best("Easy 1") == 3)
     }

@@ -5,6 +5,12 @@ import settings
 import tasks
 import extra/tui
 
+// What a terminal sends for each arrow key.
+pub const up = "\x1b[A"
+pub const down = "\x1b[B"
+pub const right = "\x1b[C"
+pub const left = "\x1b[D"
+
 pub fn start_game(columns: Size, rows: Size) -> exec.Child {
   program = settings.program("PROGRAM") else panic("PROGRAM isn't set")
   options = exec.Start {

@@ -1,14 +1,14 @@
 // Puts Hard 1 to 50 in play in the built program, and checks its speed and its memory.
 import tasks
 import extra/tui
-import ./driver { start_game, wait_for }
+import ./driver { right, start_game, up, wait_for }
 
 fn main() {
   child = start_game(80, 22)
   terminal = Exec.stream(child, :input) else panic("it has no terminal")
   var screen = tui.Pane.new(80, 22, 0)
   wait_for(terminal, edit screen, "0 of 12 at par")
-  terminal.add("f\x1b[A".bytes)
+  terminal.add("f{up}".bytes)
   for number in 1..=50 {
     wait_for(terminal, edit screen, "▶ Hard {number} ")
     pressed = Clock.monotonic()
@@ -16,7 +16,7 @@ fn main() {
     wait_for(terminal, edit screen, "Couplings 0   Par {[11, 9, 10][number % 3]}")
     taken = Clock.monotonic() - pressed
     if taken > 2s { panic("Hard {number} took {taken} to open") }
-    terminal.add("\x1b[Cy\x1b[C".bytes)
+    terminal.add("{right}y{right}".bytes)
   }
 
   wait_for(terminal, edit screen, "In play: 1, 2, 3,")

@@ -5,7 +5,7 @@ import exec
 import io
 import tasks
 import extra/tui
-import ./driver { start_game, wait_for }
+import ./driver { down, left, right, start_game, wait_for }
 
 fn main() {
   child = start_game(80, 24)
@@ -14,16 +14,16 @@ fn main() {
   wait_for(terminal, edit screen, "0 of 12 at par")
   terminal.add("\r".bytes)
   wait_for(terminal, edit screen, "Couplings 0")
-  terminal.add("2\x1b[Ccu\x1b[D1\x1b[Cc".bytes)
+  terminal.add("2{right}cu{left}1{right}c".bytes)
   wait_for(terminal, edit screen, "2 couplings: that's par")
 
   // The Inglenook has the most arrangements to settle.
-  terminal.add(("y" + "\x1b[B".repeat(6) + "\rh").bytes)
+  terminal.add(("y" + down.repeat(6) + "\rh").bytes)
   wait_for(terminal, edit screen, "Couplings 0   Par 7")
   wait_for(terminal, edit screen, "You can still make par.")
 
   // Easy 1 by runs, with all of its keys sent at once.
-  terminal.add("yf\r3\x1b[Cc1u2c1c".bytes)
+  terminal.add("yf\r3{right}c1u2c1c".bytes)
   wait_for(terminal, edit screen, "Couplings 3   Par 3   Best 3")
   terminal.add("q".bytes)
 
