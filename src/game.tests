@@ -1,12 +1,9 @@
-import ./yard { Layout, Refusal, cars_of }
+import ./helpers { small_yard }
 
 type Action = make(Move) | throw_to(Siding) | run_to(Siding) | undo | restart
 type Siding = Size where it < 3
 
-fn new_game() -> Game {
-  layout = Layout { lead_room: 2, siding_rooms: [3, 2, 2], order: cars_of("BTC") }
-  Game.new(Yard.of(layout, [cars_of("C.T"), cars_of("B."), []]) else panic("the cars fit"))
-}
+fn new_game() -> Game { Game.new(small_yard()) }
 
 test "only couplings count" {
   var game = new_game()

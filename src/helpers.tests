@@ -7,7 +7,7 @@ import ./grades { Grade }
 import ./levels { Level }
 import ./scores { Scores }
 import ./view
-import ./yard { Move, Yard, cars_of }
+import ./yard { Move, Yard, cars_of, yard_of }
 
 // ---- Keys
 
@@ -147,6 +147,10 @@ pub fn screen_after(keys: Str) -> Text {
 }
 
 // ---- Sample yards
+
+pub fn small_yard() -> Yard {
+  yard_of(lead: 2, order: "BTC", sidings: [(3, "C.T"), (2, "B."), (2, "")])
+}
 
 pub const track_count = levels.all.size + Grade.all.size * designs_in_grade
 

@@ -1,6 +1,6 @@
 // The yards on offer, from the easiest to the hardest.
 import ./grades { FreshYard }
-import ./yard { Layout, Yard, cars_of }
+import ./yard { Yard, yard_of }
 
 pub data Level {
   name: Text,  // Best scores are saved under this, so a yard that changes needs a new name.
@@ -85,10 +85,3 @@ pub const all: List<Level> = [
     par: 11,
   },
 ]
-
-// Each siding is given as its room and the letters of its cars.
-fn yard_of(lead: Size, order: Str, sidings: [(Size, Str)]) -> Yard {
-  siding_rooms = sidings.map(((room, _)) => room)
-  layout = Layout { lead_room: lead, siding_rooms, order: cars_of(order) }
-  Yard.of(layout, sidings.map(((_, letters)) => cars_of(letters))) else panic("the cars don't fit")
-}

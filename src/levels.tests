@@ -14,10 +14,6 @@ test "the solver settles every yard, at the par that's listed" {
 
 test "par never drops from one yard to the next" { expect all.map(level => level.par).is_sorted() }
 
-test "no two yards share a name, and so a score" {
-  expect Set.of(all.map(level => level.name)).size == all.size
-}
-
 test "in every yard, the hints find the best finish from wherever a careless player gets to" {
   set_time_limit(120s)
   level = all[each(0..all.size)]

@@ -1,9 +1,4 @@
-import ./yard { Car, cars_of }
-
-fn yard_of(lead_room: Size, take siding_rooms: List<Size>, order: Str, sidings: [Str]) -> Yard {
-  layout = Layout { lead_room, siding_rooms, order: cars_of(order) }
-  Yard.of(layout, sidings.map(cars_of)) else panic("the cars fit")
-}
+import ./yard { Car, yard_of }
 
 fn par_of(start: Yard) -> Size? { (try solve(start)).fewest_couplings(start) }
 
@@ -77,24 +72,27 @@ fn dealt_yard(lead_room: Room, rooms: [Room; 3], cars: [(Car, u8); 4], order_siz
 }
 
 test "cars that already stand in order take one coupling" {
-  expect par_of(yard_of(1, [3, 1], "BTC", ["BTC", ""])) == 1
+  expect par_of(yard_of(lead: 1, order: "BTC", sidings: [(3, "BTC"), (1, "")])) == 1
 }
 
 test "leaving cars is free" {
   // Take both cars, leave T in the empty siding and then B in the other, and fetch them in turn.
-  expect par_of(yard_of(2, [2, 1], "TB", ["BT", ""])) == 3
+  expect par_of(yard_of(lead: 2, order: "TB", sidings: [(2, "BT"), (1, "")])) == 3
 
   // Take the spare and B, leave B in front of T, leave the spare, and fetch the two together.
-  expect par_of(yard_of(2, [2, 2], "BT", [".B", "T"])) == 2
+  expect par_of(yard_of(lead: 2, order: "BT", sidings: [(2, ".B"), (2, "T")])) == 2
 }
 
 test "a yard that starts finished takes no couplings" {
-  expect par_of(yard_of(1, [2, 1], "", ["BT", ""])) == 0
+  expect par_of(yard_of(lead: 1, order: "", sidings: [(2, "BT"), (1, "")])) == 0
 }
 
 test "a yard that can't be finished has no solution" {
-  expect solve(yard_of(2, [2], "TB", ["BT"])) is none         // There's nowhere to swap them.
-  expect solve(yard_of(2, [2, 2], "BC", ["BT", ""])) is none  // There's no coal hopper.
+  // There's nowhere to swap them.
+  expect solve(yard_of(lead: 2, order: "TB", sidings: [(2, "BT")])) is none
+
+  // There's no coal hopper.
+  expect solve(yard_of(lead: 2, order: "BC", sidings: [(2, "BT"), (2, "")])) is none
 }
 
 test "par is what the player's own moves can do" (
@@ -108,7 +106,7 @@ test "par is what the player's own moves can do" (
 }
 
 test "the fewest couplings are right from every position, even in the middle of a trip" {
-  start = yard_of(2, [2, 2], "BTC", ["CT", "B"])
+  start = yard_of(lead: 2, order: "BTC", sidings: [(2, "CT"), (2, "B")])
   solution = solve(start) else panic("it can be finished")
   for yard in reachable_from(start) {
     expect solution.fewest_couplings(yard) == model_fewest_couplings(yard)
@@ -116,7 +114,7 @@ test "the fewest couplings are right from every position, even in the middle of 
 }
 
 test "the hints take the shortest way through a simple yard" {
-  start = yard_of(1, [2, 2], "BT", ["T", "B."])
+  start = yard_of(lead: 1, order: "BT", sidings: [(2, "T"), (2, "B.")])
   solution = solve(start) else panic("it can be finished")
   expect solution.route(start) == [
     :throw_switches(1),
@@ -131,7 +129,7 @@ test "the hints take the shortest way through a simple yard" {
 }
 
 test "a hint backs out of a siding that was a mistake" {
-  start = yard_of(1, [2, 2], "BT", ["T", "B."])
+  start = yard_of(lead: 1, order: "BT", sidings: [(2, "T"), (2, "B.")])
   solution = solve(start) else panic("it can be finished")
   expect solution.hint(start.after(:push_in))?.move == :pull_out
 }
@@ -153,7 +151,7 @@ test "from every position, the hints finish with the fewest couplings" (
 }
 
 test "the hints never go round in a circle" {
-  start = yard_of(2, [3, 2, 1], "BTCB", ["CTB", ".B", ""])
+  start = yard_of(lead: 2, order: "BTCB", sidings: [(3, "CTB"), (2, ".B"), (1, "")])
   solution = solve(start) else panic("it can be finished")
   for from in reachable_from(start) {
     var seen = Set<Yard>(), now = from
@@ -165,7 +163,7 @@ test "the hints never go round in a circle" {
 }
 
 test "the starts with a par are just those that take the player that many couplings" {
-  start = yard_of(2, [2, 2, 1], "BTC", ["CT", "B.", ""])
+  start = yard_of(lead: 2, order: "BTC", sidings: [(2, "CT"), (2, "B."), (1, "")])
   solution = solve(start) else panic("it can be finished")
   starts = reachable_from(start).filter(yard => {
     yard.cars.train.is_empty() and yard.route == 0 and not yard.is_pushed_in

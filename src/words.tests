@@ -1,9 +1,8 @@
-import ./yard { Layout, cars_of }
+import ./yard { yard_of }
 
 // The numbers in this yard all differ, so that a message can't give the wrong one unnoticed.
 fn told(earlier: [Move], move: Move) -> Text {
-  layout = Layout { lead_room: 1, siding_rooms: [2, 5, 3, 6], order: cars_of("VB") }
-  start = Yard.of(layout, [cars_of("B"), cars_of("CGLTV"), [], []]) else panic("the cars fit")
+  start = yard_of(lead: 1, order: "VB", sidings: [(2, "B"), (5, "CGLTV"), (3, ""), (6, "")])
   yard = start.after_all(earlier)
   refused(yard.refusal(move) else panic("the move is refused"), yard)
 }

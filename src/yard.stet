@@ -148,3 +148,10 @@ pub fn cars_of(letters: Str) -> List<Car> {
     Car.all.first_where(car => car.letter == "{letter}") else panic("no car has that letter")
   })
 }
+
+// Each siding is given as its room and the letters of its cars.
+pub fn yard_of(lead: Size, order: Str, sidings: [(Size, Str)]) -> Yard {
+  siding_rooms = sidings.map(((room, _)) => room)
+  layout = Layout { lead_room: lead, siding_rooms, order: cars_of(order) }
+  Yard.of(layout, sidings.map(((_, letters)) => cars_of(letters))) else panic("the cars don't fit")
+}

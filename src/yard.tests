@@ -1,8 +1,4 @@
-// The lead holds two cars. The sidings hold three, two and two, and the train is B, T, C.
-fn small_yard() -> Yard {
-  layout = Layout { lead_room: 2, siding_rooms: [3, 2, 2], order: cars_of("BTC") }
-  Yard.of(layout, [cars_of("C.T"), cars_of("B."), []]) else panic("the cars fit")
-}
+import ./helpers { small_yard }
 
 fn after_all(moves: [Move]) -> Yard {
   var yard = small_yard()
@@ -90,8 +86,7 @@ test "each other refusal has its reason" {
 }
 
 test "the yard is finished when the engine has the ordered cars and no others" {
-  layout = Layout { lead_room: 1, siding_rooms: [3], order: cars_of("BT") }
-  start = Yard.of(layout, [cars_of("BT.")]) else panic("the cars fit")
+  start = yard_of(lead: 1, order: "BT", sidings: [(3, "BT.")])
   with_spare = start.after(:push_in).after(:couple)
   expect not start.is_finished() and not with_spare.is_finished()
 
