@@ -49,6 +49,8 @@ pub table Situation | keys: Str {
 
 // ---- Reading a screen
 
+pub const bad_digit = "Numbers go from 1 to 999."
+
 fn single_spaced(line: Str) -> Text { line.words().list().join(" ") }
 
 pub fn title(screen: Str) -> Text { single_spaced(screen.lines()[0]) }

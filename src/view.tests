@@ -1,9 +1,8 @@
-import ./grades { FreshYard, Grade }
+import ./grades { Grade }
 import ./helpers {
-  MoveKey, Player, Situation, backspace, ctrl_l, engine_column, entries, escape, hinted_key,
-  in_three, in_two, lines_with, screen_after, selected_entry, title, yards_in_play,
+  Player, backspace, bad_digit, ctrl_l, engine_column, entries, escape, hinted_key, in_three,
+  in_two, lines_with, screen_after, selected_entry, title, yards_in_play,
 }
-import ./logbook { Step, play_beside_logbook }
 import ./scores { Scores }
 import ./yard { Move, Yard, cars_of }
 
@@ -48,46 +47,6 @@ test "undo takes a coupling off the count" {
 }
 
 test "restart puts the yard back as it was" { expect screen_after("2>cu<r") == screen_after("") }
-
-test "a terminal that's too small says so" {
-  var player = Player.new(each(30, 79), each(5, 24))
-  expect player.press("").contains("to 80 by 22")
-}
-
-test "a yard isn't played behind the notice that the terminal is too small" {
-  var player = Player.new(80, 22)
-  player.press("\r2>cu<1>")
-  player.resize(60, 15)
-  player.press("czr?y")
-
-  screen = player.resize(80, 22)
-  expect screen.contains("Couplings 1   Par 2") and not screen.contains("Best")
-  expect player.has_train(1, "C")
-  expect player.press("c").contains("2 couplings: that's par")
-}
-
-test "the list takes no keys in a terminal that starts too small, and q quits as it says" {
-  var player = Player.new(79, 22)
-  player.press("_\r")
-  expect player.resize(80, 22).contains("▶ 1  Primrose Halt")
-  expect player.resize(80, 21).contains("q quits") and not player.session.has_quit()
-  player.press("q")
-  expect player.session.has_quit()
-}
-
-test "a hint names the next key and what it's for" {
-  screen = screen_after("h")
-  expect screen.contains("Hint: throw the switches (2), to pick up 1 car from siding 2.")
-  expect screen.contains("You can still make par.")
-  expect screen_after("2>ch").contains("Hint: uncouple (u), to leave 1 car in siding 2.")
-  expect screen_after(in_two + "h").contains("The train has left.")
-}
-
-test "after a mistake, the hints lead to the finish that they promise" {
-  var player = Player.new()
-  expect player.press("\r>c<h").contains("The best finish from here is 3 couplings")
-  expect player.follow_hints().contains("3 couplings, which is 1 over par")
-}
 
 test "the list shows every yard, and wraps around" {
   var player = Player.new(80, 22)
@@ -203,19 +162,6 @@ test "n opens the next yard only after a finish" {
   expect screen_after(in_two + "n").contains("Creamery Spur")
 }
 
-test "following the hints makes par in every yard, on the smallest terminal" {
-  set_time_limit(120s)
-  var player = Player.new(80, 22)
-  player.press("\r")
-  for level in levels.all {
-    expect player.press("").contains(level.story)
-    expect player.follow_hints().contains("{level.par} couplings: that's par")
-    player.press("n")
-  }
-
-  expect player.press("").contains("12 of 12 at par")
-}
-
 test "only a finished yard offers the solver's route" {
   expect screen_after("s") == screen_after("")
   expect screen_after(in_two).contains("s watch the solver's route")
@@ -285,60 +231,6 @@ test "no keys or sizes break the screen, or spoil a best score" (
   player.resize(columns, rows % 64)
   for choice in choices.first_items(60) { player.press("{keys[choice % keys.size]}") }
   expect player.app.scores.best("Primrose Halt") == 2
-}
-
-type Narrow = Size where it < 80
-type Short = Size where it < 22
-type TooSmall = narrow(columns: Narrow, rows: u8) | short(columns: u8, rows: Short)
-
-test "on any screen, keys in a terminal that's too small might as well not have been pressed" (
-  size: TooSmall,
-  choices: List<u8>,
-) {
-  set_time_limit(120s)
-  situation = each(Situation.all)
-  var player = Player.new(80, 22), untouched = Player.new(80, 22)
-  player.press(situation.keys)
-  untouched.press(situation.keys)
-
-  notice = match size {
-    :narrow(columns, rows) => player.resize(columns, rows % 64)
-    :short(columns, rows) => player.resize(columns, rows)
-  }
-
-  keys = "\r{escape}{backspace}12><cCu^_zhrsnyf? ".char_list()
-  for choice in choices.first_items(10) {
-    expect player.press("{keys[choice % keys.size]}") == notice
-  }
-
-  expect player.resize(80, 22) == untouched.press("")
-  expect player.app.scores == untouched.app.scores and player.app.saving == untouched.app.saving
-  expect player.app.play?.game == untouched.app.play?.game and not player.session.has_quit()
-  expect player.press("z") == untouched.press("z")
-}
-
-test "q quits from every screen, however small the terminal is" {
-  var player = Player.new()
-  situation = each(Situation.all)
-  player.press(situation.keys)
-  (columns, rows) = each((80, 22), (79, 22), (20, 1), (0, 0))
-  expect player.resize(columns, rows).contains("q quit") == (rows > 0)
-  key = each("q", "Q")
-  if columns == 80 and situation is not :finish | :paused_replay | :fresh_yards {
-    expect player.press(key).contains(asks_of_one) and not player.session.has_quit()
-  }
-
-  player.press(key)
-  expect player.session.has_quit()
-}
-
-test "a key that comes with a resize goes by the new size" {
-  var player = Player.new()
-  player.press("\r>")
-  player.session.resize((60, 15))
-  player.press("c")
-  player.session.resize((80, 22))
-  expect player.press("<").contains("Pulled out onto the lead with no cars.")
 }
 
 test "the list and the help mention f, and Esc or y comes back from the fresh yards" {
@@ -438,8 +330,6 @@ test "a number gives the same yard whether it's typed or reached, at any size" {
   expect player.yard() == typist.yard() and player.resize(80, 22) == typist.press("")
 }
 
-const bad_digit = "Numbers go from 1 to 999."
-
 test "digits type a number, and Backspace takes them back" {
   var player = Player.new(80, 22)
   for (keys, entry, is_refused) in [
@@ -464,15 +354,6 @@ test "any other key ends the typing, and keeps the number" {
   expect player.press(backspace) == screen
   expect selected_entry(player.press("4")).starts_with("▶ Easy 4 ")
   expect player.press(backspace) == screen
-}
-
-test "a key that's ignored in a terminal that's too small doesn't end the typing" {
-  var player = Player.new(80, 22)
-  before = player.press("f4")
-  player.resize(60, 15)
-  player.press(each("_5\r", ctrl_l, "?"))
-  expect player.resize(80, 22) == before
-  expect selected_entry(player.press("2")).starts_with("▶ Easy 42 ")
 }
 
 type PickerKey = digit(Digit) | backspace | up | down | left | right | other
@@ -574,16 +455,6 @@ test "fifty Hard yards can be in play, and as many are listed as fit" {
   }
 }
 
-test "the fresh yards screen takes no keys in a terminal that's too small" {
-  var scores = Scores.new()
-  expect scores.record("Easy 1", 3) and scores.record("Medium 1", 6)
-  var player = Player.with_scores(scores)
-  before = player.press("f")
-  player.resize(60, 15)
-  player.press("_5\r")
-  expect player.resize(80, 22) == before
-}
-
 test "a number runs the train to another siding, and hints and the replay go by single moves" {
   var player = Player.new(80, 22)
   expect player.told("\r2>cu1") == "Ran from siding 2 to siding 1 with 1 car."
@@ -680,133 +551,4 @@ test "a run is shown as its push in would be" {
   }
 
   expect runner.session.next_timeout() is none
-}
-
-const asks_of_one = "Quit and lose 1 yard in play? q quits. Any other key stays."
-const asks_of_two = "Quit and lose 2 yards in play? q quits. Any other key stays."
-
-test "q asks before it loses a yard in play, and the key that declines does nothing else" {
-  var player = Player.new(80, 22)
-  before = player.press("^\r>c")
-  expect title(before) == "Devil's Elbow Couplings 1 Par 11"
-  expect player.press("q").contains(asks_of_one) and not player.session.has_quit()
-  expect player.press("z") == before
-  expect player.told("z") == "Took back the coupling, so it doesn't count."
-  expect player.press("q").contains(asks_of_one) and not player.session.has_quit()
-  player.press("q")
-  expect player.session.has_quit()
-}
-
-test "the question counts the open yard too, and Esc leaves the help showing" {
-  var player = Player.new(80, 22)
-  help = player.press("\r>yf\r>?")
-  expect player.press("q").contains(asks_of_two) and not player.session.has_quit()
-  expect player.press(escape) == help and title(help) == "How to play"
-}
-
-test "a yard that's reopened counts once, and not at all when it's finished or undone" {
-  reopened: List<Step> = [:key(:push_in), :go_to(1), :go_to(0), :decline_to_quit(:couple)]
-  play_beside_logbook(reopened + [each(Step.undo, Step.finish, Step.restart)])
-  play_beside_logbook(reopened + [:finish, :go_to(1), :key(:second), :decline_to_quit(:first)])
-
-  var player = Player.new(80, 22)
-  player.press("\r2y\r" + each("z", ">cu1c") + "q")
-  expect player.session.has_quit()
-}
-
-test "on any screen, any other key only takes the question away" {
-  set_time_limit(120s)
-  situation = each(Situation.all)
-  var player = Player.new(80, 22), untouched = Player.new(80, 22)
-  keys = "_\r>y^" + situation.keys
-  player.press(keys)
-  before = untouched.press(keys)
-
-  (ctrl_q, ctrl_z, shift_up) = ("\x11", "\x1a", "\x1b[1;2A")
-  plain_keys = "\r{escape}{backspace}\t12><cCu^_zhrsnyf? ".char_list().map(key => "{key}")
-  for key in plain_keys + [ctrl_l, ctrl_q, ctrl_z, shift_up] {
-    expect player.press("q").contains("in play? q quits.") and not player.session.has_quit()
-    expect player.press(key) == before
-    expect player.app.scores == untouched.app.scores and player.app.saving == untouched.app.saving
-    expect player.app.play?.game == untouched.app.play?.game
-  }
-
-  expect player.press("z") == untouched.press("z")
-}
-
-test "the question outlasts a running replay and a terminal that's too small" {
-  var player = Player.new(80, 22)
-  player.press("_\r>y^\r" + in_two + "sq")
-  expect player.wait(2s).contains(asks_of_one)
-  player.resize(60, 15)
-  player.press("z")
-  expect player.resize(80, 22).contains(asks_of_one)
-}
-
-test "the question doesn't hide a warning about the scores" {
-  var player = Player.new(80, 22)
-  player.app.score_trouble = "No room."
-  screen = player.press("_\r>y^" + each("", "f", "\r" + in_two) + "q")
-  expect screen.contains(asks_of_one) and screen.contains("No room.")
-}
-
-test "a q that asks ends the typing of a number" {
-  var player = Player.new(80, 22)
-  expect not player.press("\r>yf1234q").contains(bad_digit)
-  expect selected_entry(player.press("5")).starts_with("▶ Easy 123 ")
-  expect selected_entry(player.press("4")).starts_with("▶ Easy 4 ")
-}
-
-// The siding that a hint is about, counting from 1, and the cars that it says the train will gain.
-fn promise_in(hint: Str) -> (Int, Int) {
-  numbers = hint.trim_suffix(".").words().filter_map(word => word.to_int())
-  match numbers {
-    [cars, siding] => (siding, if hint.contains("to leave") { -cars } else { cars })
-    [siding] => (siding, 0)
-    else => panic("this isn't a hint: {hint}")
-  }
-}
-
-// Follows the hints to the finish. Each has to agree with the first for its siding, and the train
-// has to leave that siding, or finish, with the cars that they said.
-fn hold_hints_to_their_word(edit player: Player) {
-  var promised: (Int, Int)? = none
-  while not player.yard().is_finished() {
-    hint = player.told("h")
-    (siding, gain) = promise_in(hint)
-    goal = (siding, player.yard().cars.train.size + gain)
-    expect goal == (promised else goal)
-
-    player.press(hinted_key(hint))
-    has_left = hint.contains("pull out") or player.yard().is_finished()
-    if has_left {
-      expect (player.yard().route + 1, player.yard().cars.train.size) == goal
-    }
-
-    promised = if has_left { none } else { goal }
-  }
-}
-
-test "the hints leave and pick up just the cars that they said they would" {
-  var player = Player.new(80, 22)
-  (keys, finish) = each(
-    ("f27\r2>c", "Easy 27 Couplings 5 Par 5 Best 5"),
-    ("f_8\r", "Medium 8 Couplings 7 Par 7 Best 7"),
-    ("f^6\r", "Hard 6 Couplings 11 Par 11 Best 11"),
-  )
-
-  player.press(keys)
-  hold_hints_to_their_word(edit player)
-  expect title(player.press("")) == finish
-}
-
-test "in any fresh yard, and after any moves, the hints' words hold" (
-  fresh: FreshYard,
-  moves: List<MoveKey>,
-) {
-  set_time_limit(120s)
-  var player = Player.new(80, 22)
-  player.press("f" + "_".repeat(Int(fresh.grade)) + "{fresh.number}\r")
-  for pressed in moves.first_items(20) { player.press(pressed.key) }
-  hold_hints_to_their_word(edit player)
 }
