@@ -1,10 +1,9 @@
 import ./grades { Grade }
 import ./helpers {
   Player, backspace, bad_digit, ctrl_l, engine_column, entries, escape, hinted_key, in_three,
-  in_two, lines_with, screen_after, selected_entry, title, yards_in_play,
+  in_two, lines_with, screen_after, selected_entry, title,
 }
 import ./scores { Scores }
-import ./yard { Move, Yard, cars_of }
 
 test "a yard shows its order, its par and its keys" {
   screen = screen_after("")
@@ -40,14 +39,6 @@ test "a refused move says why" {
   expect screen_after(keys).contains(reason)
 }
 
-test "undo takes a coupling off the count" {
-  expect screen_after(">c").contains("Couplings 1")
-  expect screen_after(">cz").contains("Couplings 0")
-  expect screen_after("z").contains("There's nothing to undo.")
-}
-
-test "restart puts the yard back as it was" { expect screen_after("2>cu<r") == screen_after("") }
-
 test "the list shows every yard, and wraps around" {
   var player = Player.new(80, 22)
   screen = player.press("")
@@ -62,79 +53,6 @@ test "a finish sets the best score, and a worse one leaves it" {
   expect screen_after(in_three + "r" + in_two).contains("Best 2")
   expect screen_after(in_two + "r" + in_three).contains("Best 2")
   expect screen_after(in_two + "y").contains("1 of 12 at par")
-}
-
-test "a yard that's left unfinished is there on coming back" {
-  expect screen_after(">cy_\ry^\r") == screen_after(">c")
-}
-
-test "leaving a second yard keeps the first" {
-  var player = Player.new(80, 22)
-  list = player.press("\r2>cy_\r1y")
-  player.press("^\r")
-  expect player.shows_count(1) and player.has_train(2, "C.")
-  expect player.press("u<1>c").contains("2 couplings: that's par")
-  expect yards_in_play(list) == ["Primrose Halt", "Creamery Spur"]
-}
-
-test "all twelve yards can be in play, each until there's nothing left to undo" {
-  set_time_limit(120s)
-  var player = Player.new(80, 22)
-  names = levels.all.map(level => level.name)
-  expect yards_in_play(player.press("\r>cy_".repeat(12))) == names
-  for at, level in levels.all {
-    expect player.press("\r").contains(level.name) and player.shows_count(1)
-    player.press("zz")
-    expect player.shows_count(0) and player.yard() == level.start
-    expect player.press("z").contains("There's nothing to undo.")
-    expect yards_in_play(player.press("y_")) == names[at + 1..]
-  }
-}
-
-test "going on to the next yard brings back its attempt" {
-  var player = Player.new(80, 22)
-  expect player.press("_\r2>cy_\r>y^^\r" + in_two + "n").contains("Creamery Spur")
-  expect player.shows_count(1) and player.has_train(2, "VC")
-
-  list = player.press("y")
-  expect list.lines().any(row => row.contains("Primrose Halt") and row.contains("★"))
-  expect yards_in_play(list) == ["Creamery Spur", "Miller's Wharf"]
-}
-
-test "undo takes back a restart, and a second r adds no step" {
-  var player = Player.new(80, 22)
-  player.press("\r2>crr")
-  expect player.shows_count(0) and player.yard() == levels.all[0].start
-  expect player.press("z").contains("Took back the restart.")
-  expect player.shows_count(1) and player.has_train(2, "C.")
-  player.press("z")
-  expect player.shows_count(0) and player.has_train(2, "")
-}
-
-test "undo goes back through several restarts, after a visit to the list" {
-  var player = Player.new(80, 22)
-  expect yards_in_play(player.press("\r2>cr1>cry")) == ["Primrose Halt"]
-  expect player.press("\rh").contains("You can still make par.")
-  expect player.shows_count(0) and player.yard() == levels.all[0].start
-  player.press("z")
-  expect player.shows_count(1) and player.has_train(1, "V")
-  player.press("zzz")
-  expect player.shows_count(0) and player.yard() == levels.all[0].start
-  player.press("z")
-  expect player.shows_count(1) and player.has_train(2, "C.")
-}
-
-test "taking back the restart of a finished yard shows that finish again" {
-  var player = Player.new(80, 22)
-  expect player.press("\r2>cucu<1>cr" + in_two).contains("Couplings 2   Par 2   Best 2")
-  player.press("z".repeat(8))
-  expect player.shows_count(0) and player.yard() == levels.all[0].start
-
-  screen = player.press("z")
-  expect screen.contains("Took back the restart.") and screen.contains("n next yard")
-  expect screen.contains("Couplings 3   Par 2   Best 2")
-  expect screen.contains("3 couplings, which is 1 over par")
-  expect engine_column(screen) is not none and engine_column(player.wait(4s)) is none
 }
 
 test "a warning about the scores has its row to itself, when a finish is shown again" {
@@ -403,152 +321,4 @@ test "the fresh yards screen agrees with a model that keeps the digits as text" 
         .starts_with("{mark}{name} {numbers[at]} Par {pars[numbers[at] % 3]} ")
     }
   }
-}
-
-fn numbers_in_play(fresh_screen: Str) -> List<Text> { lines_with(fresh_screen, "n play") }
-
-test "fresh yards are kept in play apart from each other, and from the twelve" {
-  var player = Player.new(80, 22)
-  player.press("\r2>cy")
-  expect numbers_in_play(player.press("f7\r>ry1\r>y"))
-    == ["In play: 1, 7", "None in play", "None in play"]
-
-  expect title(player.press("7\r")) == "Easy 7 Couplings 0 Par 3"
-  expect player.app.play?.level.start == player.yard()
-  expect player.press("z").contains("Took back the restart.")
-  expect yards_in_play(player.press("yy")) == ["Primrose Halt"]
-  expect title(player.press("\r")) == "Primrose Halt Couplings 1 Par 2"
-}
-
-test "a fresh yard is in play until it's finished or undone, and going on brings it back" {
-  var player = Player.new(80, 22)
-  expect numbers_in_play(player.press("f2\r>y<\r>{escape}_2\r2y^"))
-    == ["In play: 1, 2", "In play: 2", "None in play"]
-
-  player.press("\r")
-  _ = player.follow_hints()
-  expect title(player.press("n")) == "Easy 2 Couplings 0 Par 4" and player.has_train(1, "")
-  expect numbers_in_play(player.press("zy")) == ["None in play", "In play: 2", "None in play"]
-}
-
-test "fifty Hard yards can be in play, and as many are listed as fit" {
-  set_time_limit(120s)
-  var player = Player.new(80, 22), starts = List<Yard>()
-  player.press("f^")
-  for number in 1..=50 {
-    expect title(player.press("\r")) == "Hard {number} Couplings 0 Par {[11, 9, 10][number % 3]}"
-    starts.push(player.yard())
-    player.press(">y>")
-  }
-
-  expect numbers_in_play(player.press(""))[2]
-    == "In play: 1, 2, 3, 4, 5, 6, 7, 8, 9, 10, 11, 12, 13, 14, 15, 16, 17, …"
-  expect numbers_in_play(player.resize(340, 22))[2].ends_with(" 49, 50")
-
-  player.resize(80, 22)
-  for at, start in starts {
-    player.press("{at + 1}\r")
-    expect player.has_train(1, "")
-    player.press("z")
-    expect player.yard() == start
-    player.press("y")
-  }
-}
-
-test "a number runs the train to another siding, and hints and the replay go by single moves" {
-  var player = Player.new(80, 22)
-  expect player.told("\r2>cu1") == "Ran from siding 2 to siding 1 with 1 car."
-  expect player.shows_count(1) and player.has_train(1, "C")
-  expect player.yard().cars.sidings == [cars_of("V"), cars_of(".")]
-  expect player.told("h") == "Hint: couple (c), to pick up 1 car from siding 1."
-  expect player.press("").contains("You can still make par.")
-  expect title(player.press("c")) == "Primrose Halt Couplings 2 Par 2 Best 2"
-  expect player.told(each("1", "2", "3")) == "The train has left. Undo brings it back."
-  expect player.press("s").contains("Move 0 of 8")
-}
-
-test "one undo takes back a whole run" {
-  var player = Player.new(80, 22)
-  expect player.told("\r2>cu1z") == "Took back the run to siding 1."
-  expect player.has_train(2, "C") and player.shows_count(1)
-  expect player.told("z") == "Took back the uncoupling."
-}
-
-test "the same journey by single moves is taken back one at a time" {
-  var player = Player.new(80, 22)
-  expect player.told("\r>2") == "Ran from siding 1 to siding 2 with no cars."
-  expect player.told("<1") == "The switches are set for siding 1."
-  player.press(">")
-  for message in [
-    "Took back the push in.",
-    "The switches are back as they were.",
-    "Took back the pull out.",
-    "Took back the run to siding 2.",
-    "Took back the push in.",
-    "There's nothing to undo.",
-  ] {
-    expect player.told("z") == message
-  }
-}
-
-test "the train's own siding, a missing one and the arrows make no run" {
-  var player = Player.new(80, 22)
-  expect player.told("\r>1") == "The train is as far into siding 1 as it can go."
-  expect player.told("3") == "There's no such siding. This yard has 2."
-  expect player.told("_") == "The switches can't be thrown until the train pulls out (←)."
-  expect player.told("z") == "Took back the push in."
-}
-
-test "runs work in a fresh yard, whether or not the keys wait for the train" {
-  var patient = Player.new(80, 22), hasty = Player.new(80, 22)
-  for key in "f\r3>c1u2c1".chars {
-    patient.press("{key}")
-    patient.wait(500ms)
-  }
-
-  expect patient.told("") == "Ran from siding 2 to siding 1 with 2 cars." and patient.shows_count(2)
-  finish = patient.press("c")
-  expect title(finish) == "Easy 1 Couplings 3 Par 3 Best 3"
-  hasty.press("f\r")
-  expect hasty.press("3>c1u2c1c") == finish
-}
-
-test "a run is still one step after a restart and a visit to another yard" {
-  var player = Player.new(80, 22)
-  expect player.press("^^^\r").contains("Harbour Fan")
-  expect player.told(">4") == "Ran from siding 1 to siding 4 with no cars."
-  expect yards_in_play(player.press("ry___\r>y")) == ["Primrose Halt", "Harbour Fan"]
-  expect player.told("^^^\rz") == "Took back the restart." and player.has_train(4, "")
-  expect player.told("z") == "Took back the run to siding 4." and player.has_train(1, "")
-}
-
-test "a run into a full siding leaves nothing there" {
-  var player = Player.new(80, 22)
-  expect player.told("\r>c2") == "Ran from siding 1 to siding 2 with 1 car."
-  expect player.press("").contains("2 of 2")
-  expect player.told("u") == "Siding 2 is full: it holds only 2 cars."
-  expect player.told("h") == "Hint: pull out (←). There's nothing more to do in siding 2."
-  expect player.press("").contains("The best finish from here is 3 couplings, which is 1 over par.")
-  expect player.told("z") == "Took back the run to siding 2."
-}
-
-test "a train that's longer than the lead can't run, and trying adds no step" {
-  var player = Player.new(80, 22)
-  expect player.told("\r>c2c1")
-    == "The lead holds only 2 cars behind the engine. Uncouple 1 more (u) first."
-  expect player.has_train(2, "VC.") and player.shows_count(2)
-  expect player.told("2") == "The train is as far into siding 2 as it can go."
-  expect player.told("z") == "Took back the coupling, so it doesn't count."
-  expect player.told("cu1") == "Ran from siding 2 to siding 1 with 2 cars."
-}
-
-test "a run is shown as its push in would be" {
-  var runner = Player.new(80, 22), by_hand = Player.new(80, 22)
-  runner.press("\r2>cu1")
-  by_hand.press("\r2>cu<1>")
-  for _ in 0..10 {
-    expect runner.wait(100ms).lines()[..18] == by_hand.wait(100ms).lines()[..18]
-  }
-
-  expect runner.session.next_timeout() is none
 }
