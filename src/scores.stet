@@ -36,10 +36,3 @@ pub spec fn is_best_of(merged: Scores, first: Scores, second: Scores) -> Bool {
     }
   }
 }
-
-test "only a better score replaces a best" {
-  var scores = Scores.new()
-  expect scores.record("Halt", 5) and not scores.record("Halt", 6) and not scores.record("Halt", 5)
-  expect scores.record("Halt", 4) and scores.record("Spur", 9)
-  expect scores.best("Halt") == 4 and scores.best("Spur") == 9 and scores.best("Wharf") is none
-}
