@@ -12,32 +12,6 @@ fn drawn(yard: Yard, columns: Size, rows: Size, motion: Motion = Motion.standing
   frame.text()
 }
 
-test "a train that reaches into a full siding stands on the switches" {
-  moves: List<Move> = [:push_in, :couple, :uncouple, :pull_out, :throw_switches(1), :push_in]
-  expect drawn(levels.all[6].start.after_all(moves), 80, 14).lines() == [
-    "                                                       ▄▄█▄▄",
-    "                                                       ██V██▐ [1]",
-    "                                       ╭──┴─────┴─────┴o───o▟ 1 of 3",
-    "                                     ╭─╯",
-    "                                  ╭──╯",
-    "●                     █ ▄ █▜ ▗▄▆▄▖╯                    ▗▄▆▄▖   ▄   ╞═╪═╡",
-    "│                    ▟██████━▜█C█▛━██·██   ██·██ ██·██ ▜█C█▛ ▐█T█▌ ██L██▐ [2]",
-    "═════════╧═════╧═════◢o═O═OO═o═══o═o═══o══╧o═══o╧o═══o╧o═══o╧o═══o╧o═══o▟ 5 of 5",
-    "  lead holds 3              ╰──╮",
-    "                               ╰──╮",
-    "                                  ╰──╮",
-    "                                     ╰─╮                    ▐ [3]",
-    "                                       ╰──┴─────┴─────┴─────▟ 0 of 3",
-  ]
-}
-
-test "a larger terminal gets larger cars" {
-  layout = levels.all[6].start.layout
-  expect TrackPlan.fit(layout, 80, 15)?.scale == rolling_stock.smallest
-  expect TrackPlan.fit(layout, 200, 40)?.scale == rolling_stock.Scale { width: 16, height: 5 }
-  expect TrackPlan.fit(layout, 40, 15) is none and TrackPlan.fit(layout, 80, 0) is none
-}
-
 // A visit to a siding, in which the engine may couple, and then uncouples a few times.
 data Visit { siding: u8, couples: Bool, drops: u8 }
 
@@ -47,25 +21,6 @@ fn Visit.moves(self, yard: Yard) -> List<Move> {
   moves.grow_by(@drops % 4, :uncouple)
   moves.push(:pull_out)
   moves
-}
-
-test "every car can be seen, wherever the train is" (
-  level: u8,
-  more_columns: u8,
-  more_rows: u8,
-  visits: [Visit; 4],
-) {
-  var yard = levels.all[level % levels.all.size].start
-  cars = yard.cars.sidings.flat_map(siding => siding.map(car => car))
-  for visit in visits {
-    for move in visit.moves(yard) {
-      yard = yard.after(move)
-      screen = drawn(yard, 80 + Int(more_columns), 13 + more_rows % 40)
-      for car in Car.all {
-        expect screen.count(car.letter) == cars.count(each => each == car)
-      }
-    }
-  }
 }
 
 // A picture is read back from its characters alone, as a player would read it.
@@ -148,6 +103,87 @@ fn expect_true_frames(yard: Yard, move: Move, columns: Size, rows: Size) {
   }
 }
 
+fn fresh_start(grade: Grade, number: Number) -> Yard {
+  dealer.deal(FreshYard { grade, number }).start
+}
+
+// Each way that a track can leave a cell, with the rails that do, and those that can meet them.
+table Way | columns: Int | rows: Int | rails: Str | met_by: Str {
+  left    | -1           | 0         | "─┴┬╮╯"    | "─┴┬╰╭"
+  right   | 1            | 0         | "─┴┬╰╭"    | "─┴┬╮╯▟"
+  up      | 0            | -1        | "╰╯"       | "┬╮╭"
+  down    | 0            | 1         | "┬╮╭"      | "╰╯"
+}
+
+// The track that's set is drawn over the others, so they may meet it anywhere.
+fn expect_no_loose_ends(grid: Grid) {
+  for row, line in grid {
+    for column, char in line {
+      for way in Way.all {
+        if not way.rails.contains("{char}") { continue }
+        beyond = cell(grid, column + way.columns, row + way.rows)
+        expect "{way.met_by}═╧╗╚╝╔".contains("{beyond}")
+      }
+    }
+  }
+}
+
+// Draws the empty yard at each size, with the switches set each way.
+fn expect_joined_up(sample: Size, sizes: [(Size, Size)]) {
+  layout = helpers.with_tracks(sample).start.layout
+  empty =
+    Yard.of(layout, layout.siding_rooms.map(_ => List<Car>())) else panic("nothing is overfilled")
+  for siding in 0..layout.siding_rooms.size {
+    yard = empty.after(:throw_switches(siding))
+    for (columns, rows) in sizes { expect_no_loose_ends(grid_of(drawn(yard, columns, rows))) }
+  }
+}
+
+test "a train that reaches into a full siding stands on the switches" {
+  moves: List<Move> = [:push_in, :couple, :uncouple, :pull_out, :throw_switches(1), :push_in]
+  expect drawn(levels.all[6].start.after_all(moves), 80, 14).lines() == [
+    "                                                       ▄▄█▄▄",
+    "                                                       ██V██▐ [1]",
+    "                                       ╭──┴─────┴─────┴o───o▟ 1 of 3",
+    "                                     ╭─╯",
+    "                                  ╭──╯",
+    "●                     █ ▄ █▜ ▗▄▆▄▖╯                    ▗▄▆▄▖   ▄   ╞═╪═╡",
+    "│                    ▟██████━▜█C█▛━██·██   ██·██ ██·██ ▜█C█▛ ▐█T█▌ ██L██▐ [2]",
+    "═════════╧═════╧═════◢o═O═OO═o═══o═o═══o══╧o═══o╧o═══o╧o═══o╧o═══o╧o═══o▟ 5 of 5",
+    "  lead holds 3              ╰──╮",
+    "                               ╰──╮",
+    "                                  ╰──╮",
+    "                                     ╰─╮                    ▐ [3]",
+    "                                       ╰──┴─────┴─────┴─────▟ 0 of 3",
+  ]
+}
+
+test "a larger terminal gets larger cars" {
+  layout = levels.all[6].start.layout
+  expect TrackPlan.fit(layout, 80, 15)?.scale == rolling_stock.smallest
+  expect TrackPlan.fit(layout, 200, 40)?.scale == rolling_stock.Scale { width: 16, height: 5 }
+  expect TrackPlan.fit(layout, 40, 15) is none and TrackPlan.fit(layout, 80, 0) is none
+}
+
+test "every car can be seen, wherever the train is" (
+  level: u8,
+  more_columns: u8,
+  more_rows: u8,
+  visits: [Visit; 4],
+) {
+  var yard = levels.all[level % levels.all.size].start
+  cars = yard.cars.sidings.flat_map(siding => siding.map(car => car))
+  for visit in visits {
+    for move in visit.moves(yard) {
+      yard = yard.after(move)
+      screen = drawn(yard, 80 + Int(more_columns), 13 + more_rows % 40)
+      for car in Car.all {
+        expect screen.count(car.letter) == cars.count(each => each == car)
+      }
+    }
+  }
+}
+
 test "every frame shows each car in its order and on its track" (
   level: u8,
   more_columns: u8,
@@ -226,42 +262,6 @@ test "the track of siding 3 joins the track to siding 4" {
   (columns, rows) = each((80, 14), (120, 30))  // The yard's part of 80 by 22, and of 120 by 40.
   picture = drawn(start.after(:throw_switches(each(0, 1))), columns, rows)
   expect picture.count("─┬─") == 1 and not picture.contains("╮─")
-}
-
-fn fresh_start(grade: Grade, number: Number) -> Yard {
-  dealer.deal(FreshYard { grade, number }).start
-}
-
-// Each way that a track can leave a cell, with the rails that do, and those that can meet them.
-table Way | columns: Int | rows: Int | rails: Str | met_by: Str {
-  left    | -1           | 0         | "─┴┬╮╯"    | "─┴┬╰╭"
-  right   | 1            | 0         | "─┴┬╰╭"    | "─┴┬╮╯▟"
-  up      | 0            | -1        | "╰╯"       | "┬╮╭"
-  down    | 0            | 1         | "┬╮╭"      | "╰╯"
-}
-
-// The track that's set is drawn over the others, so they may meet it anywhere.
-fn expect_no_loose_ends(grid: Grid) {
-  for row, line in grid {
-    for column, char in line {
-      for way in Way.all {
-        if not way.rails.contains("{char}") { continue }
-        beyond = cell(grid, column + way.columns, row + way.rows)
-        expect "{way.met_by}═╧╗╚╝╔".contains("{beyond}")
-      }
-    }
-  }
-}
-
-// Draws the empty yard at each size, with the switches set each way.
-fn expect_joined_up(sample: Size, sizes: [(Size, Size)]) {
-  layout = helpers.with_tracks(sample).start.layout
-  empty =
-    Yard.of(layout, layout.siding_rooms.map(_ => List<Car>())) else panic("nothing is overfilled")
-  for siding in 0..layout.siding_rooms.size {
-    yard = empty.after(:throw_switches(siding))
-    for (columns, rows) in sizes { expect_no_loose_ends(grid_of(drawn(yard, columns, rows))) }
-  }
 }
 
 test "no track has a loose end, on every set of tracks" {
