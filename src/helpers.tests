@@ -19,11 +19,15 @@ pub fn key_codes(keys: Str) -> Text {
 
 pub const escape = "\x1b"
 pub const backspace = "\x7f"
+pub const ctrl_c = "\x03"
 pub const ctrl_l = "\x0c"
 
 // These finish Primrose Halt, the first yard, once it's open. Its par is 2.
 pub const in_two = "2>cu<1>c"
 pub const in_three = ">cu<" + in_two
+
+// This finishes it in any number of couplings from 2 up, and changes sidings by a run.
+pub fn with_a_run(couplings: Size) -> Text { "2>" + "cu".repeat(couplings - 1) + "1c" }
 
 pub table MoveKey | key: Str | move: Move {
   first           | "1"      | :throw_switches(0)

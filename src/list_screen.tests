@@ -1,4 +1,5 @@
-import ./helpers { Player }
+import ./helpers { Player, title }
+import ./scores { Scores }
 
 test "the list shows every yard, and wraps around" {
   var player = Player.new(80, 22)
@@ -7,4 +8,13 @@ test "the list shows every yard, and wraps around" {
   expect screen.contains("▶ 1  Primrose Halt")
   expect player.press("^").contains("▶ 12  Devil's Elbow")
   expect player.press("__").contains("▶ 2  Creamery Spur")
+}
+
+test "with every yard finished over par, the list begins at the first and has no star" {
+  var scores = Scores.new()
+  for level in levels.all { _ = scores.record(level.name, level.par + 1) }
+  var player = Player.with_scores(scores)
+  list = player.press("")
+  expect list.contains("▶ 1  Primrose Halt") and not list.contains("★")
+  expect title(list) == "Freight Yard Sorting 0 of 12 at par"
 }

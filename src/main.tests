@@ -2,9 +2,7 @@
 import sockets { FakeSignals }
 import system { FakeDisk, FakeEnv, FakeLog, FakeStdin, FakeStdout }
 import unix { FakeTerminal }
-import ./helpers { key_codes }
-
-const ctrl_c = "\x03"
+import ./helpers { ctrl_c, key_codes }
 
 with Env = FakeEnv { vars: Map.of_pairs([("HOME", "/home/ann")]), arguments: [] },
   Fs, Disk, FileInfo, FileControl = FakeDisk.new(),

@@ -1,12 +1,12 @@
 // These tests run whole copies of the game, on a simulated machine.
 import extra/tui
 import server/scenarios {
-  HostProcess, becomes_true, power_loss, read_file, read_file_bytes, remove_file, set_disk_fault,
-  start_command, write_file,
+  HostProcess, becomes_true, main_host, power_loss, read_file, read_file_bytes, remove_file,
+  set_disk_fault, start_command, write_file,
 }
 import ./dealer
 import ./grades { FreshYard, Grade }
-import ./helpers { entries, in_three, in_two, key_codes }
+import ./helpers { ctrl_c, entries, in_three, in_two, key_codes, with_a_run }
 import ./levels
 import ./main as program
 import ./solver
@@ -221,6 +221,27 @@ test "a file of no bytes counts as no scores, and is saved over" with scenarios 
   })
 }
 
+test "a best that was edited to below par is shown and kept, and earns no star" with scenarios {
+  on_machine([(saved_at, `{"best_by_yard":{"Primrose Halt":1}}`)], () => {
+    game = start_game()
+    list = screen(game)
+    expect list.contains("▶ 2  Creamery Spur") and not list.contains("★")
+    expect listed_best(list, "Primrose Halt") == 1
+    press(game, "^\r" + with_a_run(2), "Couplings 2   Par 2   Best 1")
+    expect quit(game) == 0 and saved_best("Primrose Halt") == 1
+  })
+}
+
+test "with no XDG_STATE_HOME, the scores are kept under HOME" with scenarios {
+  scenarios.run(program.main, autostart: false, settings: ["HOME=ann"], () => {
+    game = start_game()
+    press(game, "\r" + with_a_run(2), "Best 2")
+    expect quit(game) == 0
+    expect read_file("ann/.local/state/freight-yard/scores.json")
+      == `{"best_by_yard":{"Primrose Halt":2}}`
+  })
+}
+
 // ---- Two copies at once
 
 test "two copies that finish at once keep the better score" with scenarios {
@@ -376,7 +397,7 @@ test "whatever has become of the file, each finish leaves it with the best of ev
 
       bests = better_of(bests, [extra, none, none, none])
       best = scores_of(bests).best("Primrose Halt") else panic("it was just finished")
-      keys = "\r2>" + "cu".repeat(1 + extra) + "1c"
+      keys = "\r" + with_a_run(2 + extra)
       press(game, keys, "Couplings {2 + extra}   Par 2   Best {best}")
       expect read_file(saved_at).map(saved => json.decode_saved<Scores>(saved)) == scores_of(bests)
       expect not screen(game).contains("Can't")
@@ -394,6 +415,18 @@ test "a save that failed is tried again on quitting" with scenarios {
     press(game, "\r" + in_two, "Can't save your scores")
     set_disk_fault(:ok)
     expect quit(game) == 0 and saved_best("Primrose Halt") == 2
+  })
+}
+
+test "once a folder in the file's place is removed, even Ctrl-C saves the scores" with scenarios {
+  on_machine(() => {
+    main_host().edit_disk(disk => { disk.folders[saved_at] = true })
+    game = start_game()
+    press(game, "", "Can't read your scores: it's a folder")
+    press(game, "\r" + with_a_run(2), "Can't save your scores: it's a folder")
+    main_host().edit_disk(disk => { _ = disk.folders.swap_remove(saved_at) })
+    send(game, ctrl_c)
+    expect game.wait_for_exit(5s) == 130 and saved_best("Primrose Halt") == 2
   })
 }
 

@@ -1,4 +1,12 @@
-import ./helpers { Player, in_two }
+import ./helpers { Player, backspace, in_two, title }
+
+test "Space and → open a yard as Enter does, and Backspace undoes as z does" {
+  var player = Player.new(80, 22)
+  expect title(player.press(" ")) == "Primrose Halt Couplings 0 Par 2"
+  expect player.told(">c" + backspace) == "Took back the coupling, so it doesn't count."
+  expect player.shows_count(0)
+  expect title(player.press(backspace + "y_>")) == "Creamery Spur Couplings 0 Par 3"
+}
 
 test "no keys or sizes break the screen, or spoil a best score" (
   choices: List<u8>,

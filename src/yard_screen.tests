@@ -35,6 +35,16 @@ test "a refused move says why" {
   expect screen_after(keys).contains(reason)
 }
 
+test "keys that make no move leave the screen alone, and the yard out of play" {
+  var player = Player.new(80, 22)
+  before = player.press("\r")
+  expect player.press("0") == before and player.press("s") == before
+  expect player.told("9") == "There's no such siding. This yard has 2."
+  expect player.told("\r") == "There's no such siding. This yard has 2."
+  player.press("q")
+  expect player.session.has_quit()
+}
+
 test "n opens the next yard only after a finish" {
   expect screen_after("n") == screen_after("")
   expect screen_after(in_two + "n").contains("Creamery Spur")
