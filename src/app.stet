@@ -5,19 +5,16 @@ import ./grades { Grade, Number, last_number }
 import ./levels { Level }
 import ./picker { Picker }
 import ./play { Play }
+import ./saving { Saving }
 import ./scores { Scores, is_best_of }
-
-// `due` lasts only until main has tried to save.
-pub type Saving = done | due | failed
 
 // The screen that yards are chosen on, and that leaving one goes back to.
 pub type Menu = list | fresh_yards
 
 pub type App {
   pub readonly scores: Scores,
-  pub saving: Saving = :done,
-  pub score_trouble: Text = "",  // Why the scores couldn't be read or saved.
-  pub readonly selected: Size,   // A position in `levels.all`.
+  pub saving: Saving,
+  pub readonly selected: Size,  // A position in `levels.all`.
   pub picker: Picker,
   pub menu: Menu = :list,
   pub play: Play? = none,  // The yard that's selected on the menu, or none while that's showing.
@@ -37,12 +34,12 @@ pub type App {
   claim every method except [leave_yard, open_next] { identical(@set_aside, old @set_aside) }
 
 // Selects the first yard that hasn't been finished.
-pub fn App.new(take scores: Scores) -> App {
+pub fn App.new(take scores: Scores, take saving: Saving = :done) -> App {
   claim identical(result.scores, old scores) and result.play is none
 
   selected = levels.all.find_where(level => scores.best(level.name) is none) else 0
   picker = Picker.new(scores)
-  App { scores, selected, picker }
+  App { scores, saving, selected, picker }
 }
 
 // The list wraps around at each end.

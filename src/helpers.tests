@@ -54,6 +54,7 @@ pub table Situation | keys: Str {
 // ---- Reading a screen
 
 pub const bad_digit = "Numbers go from 1 to 999."
+pub const not_saved = "Can't save your scores: no room (here)"
 
 fn single_spaced(line: Str) -> Text { line.words().list().join(" ") }
 
@@ -123,6 +124,12 @@ pub fn Player.wait(edit self, time: Duration) -> ignorable Text {
 
 pub fn Player.resize(edit self, columns: Size, rows: Size) -> ignorable Text {
   @session.resize((columns, rows))
+  @press("")
+}
+
+// Does what main does when a save fails, and returns the text on the screen afterward.
+pub fn Player.fail_to_save(edit self) -> ignorable Text {
+  @app.saving = :failed(:disk("no room", "here"))
   @press("")
 }
 

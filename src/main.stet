@@ -8,7 +8,8 @@ import system
 import terminal
 import extra/term_ui as ui
 import ./app { App }
-import ./score_file { Damaged }
+import ./saving { Saving }
+import ./score_file
 import ./scores { Scores, is_best_of }
 import ./view
 
@@ -22,23 +23,13 @@ data Options is cli.Cli {}
 const time_to_stop = 5s
 
 // The game can be played without the saved scores, so a failure is only shown.
-fn app_with_saved_scores() -> App {
-  saved = score_file.load() catch e {
-    var app = App.new(Scores.new())
-    app.score_trouble = if e is Damaged(_) {
-      "Can't save scores. {e}"
-    } else {
-      "Can't read your scores: {e}"
-    }
-
-    return app
-  }
-
-  App.new(saved)
+fn load_scores() -> (Scores, Saving) {
+  saved = score_file.load() catch trouble { return (Scores.new(), :unread(trouble)) }
+  (saved, :done)
 }
 
 fn save_scores(edit app: App) {
-  claim if app.saving is :failed {
+  claim if app.saving is :failed(_) {
     identical(app.scores, old app.scores)
   } else {
     any score_file.save(handed) returned saved {
@@ -46,19 +37,13 @@ fn save_scores(edit app: App) {
     }
   }
 
-  saved = score_file.save(app.scores) catch e {
-    app.saving = :failed
-    app.score_trouble = if e is Damaged(_) {
-      "Can't save scores. {e}"
-    } else {
-      "Can't save your scores: {e}"
-    }
-
+  saved = score_file.save(app.scores) catch trouble {
+    app.saving = :failed(trouble)
     return
   }
 
   app.merge_scores(saved)
-  (app.saving, app.score_trouble) = (:done, "")
+  app.saving = :done
 }
 
 // Takes over the terminal, runs the view until it ends, and then puts the terminal back.
@@ -78,24 +63,24 @@ fn run_on_screen(edit app: App) -> ui.Ending {
 
 pub fn main() -> u8 {
   _ = cli.read<Options>("freight-yard") catch e { return cli.report(e) }
-  var app = app_with_saved_scores()
+  (scores, saving) = load_scores()
+  var app = App.new(scores, saving)
   ending = run_on_screen(edit app) catch e {
     return io.report(1, "freight-yard: can't use the terminal: {e}")
   }
 
-  if app.saving is not :done {
-    save_scores(edit app)
-  } else if not app.score_trouble.is_empty() {
-    // There's nothing to save, but the player may have mended the file since the start.
-    app.score_trouble = app_with_saved_scores().score_trouble
+  match app.saving {
+    :done => {}
+    :unread(_) => app.saving = load_scores().1  // The player may have mended the file since.
+    :due | :failed(_) => save_scores(edit app)
   }
 
   // The screen may have had room for only the start of this.
-  if not app.score_trouble.is_empty() {
-    Log.line("freight-yard: {system.unquoted_line(app.score_trouble)}")
+  if app.saving.warning() is some(warning) {
+    Log.line("freight-yard: {system.unquoted_line(warning)}")
   }
 
-  if app.saving is :failed { return 1 }
+  if app.saving is :failed(_) { return 1 }
 
   match ending {
     :quit => 0

@@ -1,6 +1,6 @@
 // What q does, and the question that it asks. main.tests has the exit codes, Ctrl-C and signals.
 import ./helpers {
-  Player, Situation, backspace, bad_digit, ctrl_l, escape, in_two, selected_entry, title,
+  Player, Situation, backspace, bad_digit, ctrl_l, escape, in_two, not_saved, selected_entry, title,
 }
 import ./logbook { Step, play_beside_logbook }
 
@@ -82,9 +82,10 @@ test "the question outlasts a running replay and a terminal that's too small" {
 
 test "the question doesn't hide a warning about the scores" {
   var player = Player.new(80, 22)
-  player.app.score_trouble = "No room."
-  screen = player.press("_\r>y^" + each("", "f", "\r" + in_two) + "q")
-  expect screen.contains(asks_of_one) and screen.contains("No room.")
+  player.press("_\r>y^" + each("", "f", "\r" + in_two))
+  player.fail_to_save()
+  screen = player.press("q")
+  expect screen.contains(asks_of_one) and screen.contains(not_saved)
 }
 
 test "a q that asks ends the typing of a number" {

@@ -2,40 +2,28 @@
 import io
 import json
 import settings
+import ./saving { Trouble }
 import ./scores { Scores, is_best_of }
 
-// Why the scores can't be read or saved, and where.
-pub data Trouble { reason: Text, path: Text }
-
-// The reason comes first, since the screen cuts off what doesn't fit, and a path can be any length.
-pub Trouble is Shown {
-  fn text(self) -> Text { "{@reason} ({@path})" }
-}
-
-// The file has something in it that isn't scores, which only the player can put right.
-pub data Damaged { trouble: Trouble }
-
-pub Damaged is Shown {
-  fn text(self) -> Text { "Mend or remove the file: {@trouble}" }
-}
-
 fn folder() -> Path {
-  settings.path("XDG_STATE_HOME/freight-yard")
-    else settings.path("HOME/.local/state/freight-yard")
-    else fail settings.invalid("HOME", "it isn't set")
+  {
+    settings.path("XDG_STATE_HOME/freight-yard")
+      else settings.path("HOME/.local/state/freight-yard")
+      else fail settings.invalid("HOME", "it isn't set")
+  } catch error {
+    fail Trouble.no_folder("{error}")
+  }
 }
 
 fn file() -> Path { "{folder()}/scores.json" }
 
-// Turns a failure of the disk, or of the file's contents, into Trouble or Damaged.
-fn explaining<R>(work: fn() -> R fails io.Error | json.Error | settings.Invalid) -> R {
+// Turns a failure of the disk, or of the file's contents, into Trouble.
+fn explaining<R>(work: fn() -> R fails io.Error | json.Error | Trouble) -> R {
   work() catch e {
     match e {
-      io.Error(error) => fail Trouble { reason: "{error.reason}", path: error.path }
-      json.Error(error) => fail Damaged {
-        trouble: Trouble { reason: "{error}", path: file().display() },
-      }
-      settings.Invalid(error) => fail error
+      io.Error(error) => fail Trouble.disk("{error.reason}", error.path)
+      json.Error(error) => fail Trouble.damaged("{error}", file().display())
+      Trouble(trouble) => fail trouble
     }
   }
 }

@@ -1,6 +1,6 @@
 // Best scores, and warnings about them, as the screens show them. score_file.tests has the disk.
 import ./helpers {
-  Player, hinted_key, in_three, in_two, lines_with, screen_after, selected_entry, title,
+  Player, hinted_key, in_three, in_two, lines_with, not_saved, screen_after, selected_entry, title,
 }
 
 test "only a better score replaces a best" {
@@ -37,14 +37,15 @@ test "a finish over par has no star, and the twelve keep their own count" {
 
 test "a warning about the scores has its row to itself, when a finish is shown again" {
   var player = Player.new(80, 22)
-  player.app.score_trouble = "No room."
-  expect player.press("\r" + in_two + "rz").lines()[19].trim() == "No room."
+  player.press("\r" + in_two + "rz")
+  expect player.fail_to_save().lines()[19].trim() == not_saved
 }
 
 test "a warning about the scores shows on the fresh yards, and after a finish there" {
   var player = Player.new(80, 22)
-  player.app.score_trouble = "No room."
-  expect player.press("f").lines()[20].trim() == "No room."
+  player.fail_to_save()
+  expect player.press("f").lines()[20].trim() == not_saved
   player.press("\r")
-  expect player.follow_hints().lines()[19].trim() == "No room."
+  _ = player.follow_hints()
+  expect player.fail_to_save().lines()[19].trim() == not_saved
 }

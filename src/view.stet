@@ -176,7 +176,7 @@ fn draw(edit frame: Frame, app: App) {
 }
 
 fn draw_score_trouble(edit frame: Frame, row: Int, app: App) {
-  if not app.score_trouble.is_empty() { draw_warning(edit frame, row, app.score_trouble) }
+  if app.saving.warning() is some(warning) { draw_warning(edit frame, row, warning) }
 }
 
 // This takes the last row, where every screen lists keys.
