@@ -133,7 +133,7 @@ pub fn App.record_if_finished(edit self) {
   claim @has_recorded(old self) and identical(@play, old @play) and @has_same_selection(old self)
 
   if @play is some(current) and current.is_finished() {
-    _ = @scores.record(current.level.name, current.game.couplings())
+    @scores.record(current.level.name, current.game.couplings())
     @saving = :due  // Even with no new best, since the file may have lost the old one.
   }
 }

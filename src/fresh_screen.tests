@@ -52,9 +52,9 @@ test "going on from 999 leads back to the fresh yards, where the numbers wrap ar
 
 test "each grade starts at its lowest number with no best, or at 1, and stays as it's left" {
   var scores = Scores.new()
-  for name in ["Easy 1", "Easy 2", "Easy 4"] { _ = scores.record(name, 4) }
+  for name in ["Easy 1", "Easy 2", "Easy 4"] { scores.record(name, 4) }
   for fresh in Grade.medium.yards()[..998] + Grade.hard.yards() {
-    _ = scores.record(fresh.name(), fresh.par())
+    scores.record(fresh.name(), fresh.par())
   }
 
   var player = Player.with_scores(scores)

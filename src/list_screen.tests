@@ -12,7 +12,7 @@ test "the list shows every yard, and wraps around" {
 
 test "with every yard finished over par, the list begins at the first and has no star" {
   var scores = Scores.new()
-  for level in levels.all { _ = scores.record(level.name, level.par + 1) }
+  for level in levels.all { scores.record(level.name, level.par + 1) }
   var player = Player.with_scores(scores)
   list = player.press("")
   expect list.contains("▶ 1  Primrose Halt") and not list.contains("★")

@@ -94,7 +94,7 @@ fn scores_of(results: Results) -> Scores {
   var scores = Scores.new()
   for at, over_par in results {
     level = levels.all[at]
-    if over_par is some(extra) { _ = scores.record(level.name, level.par + extra) }
+    if over_par is some(extra) { scores.record(level.name, level.par + extra) }
   }
 
   scores

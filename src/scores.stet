@@ -9,22 +9,19 @@ pub fn Scores.new() -> Scores { Scores {} }
 
 pub fn Scores.best(self, yard_name: Str) -> Size? { @best_by_yard.get(yard_name) }
 
-// Keeps a score if it's the first for its yard, or better than the one there. Returns whether it
-// was kept.
-pub fn Scores.record(edit self, yard_name: Str, couplings: Size) -> Bool {
-  claim result == (@best(yard_name) != (old self).best(yard_name))
+// Keeps a score if it's the first for its yard, or better than the one there.
+pub fn Scores.record(edit self, yard_name: Str, couplings: Size) {
   claim @best(yard_name) == min(couplings, (old self).best(yard_name) else couplings)
   claim every other: Text { other == yard_name or @best(other) == (old self).best(other) }
 
-  if @best(yard_name) is some(best) and best <= couplings { return false }
+  if @best(yard_name) is some(best) and best <= couplings { return }
   @best_by_yard[yard_name] = couplings
-  true
 }
 
 pub fn Scores.merge(edit self, other: Scores) {
   claim is_best_of(self, old self, other)
 
-  for yard_name, couplings in other.best_by_yard { _ = @record(yard_name, couplings) }
+  for yard_name, couplings in other.best_by_yard { @record(yard_name, couplings) }
 }
 
 // Each yard has the lower of its two scores, or the only one. No score is lost or made up.

@@ -5,8 +5,12 @@ import ./helpers {
 
 test "only a better score replaces a best" {
   var scores = Scores.new()
-  expect scores.record("Halt", 5) and not scores.record("Halt", 6) and not scores.record("Halt", 5)
-  expect scores.record("Halt", 4) and scores.record("Spur", 9)
+  for (couplings, best) in [(5, 5), (6, 5), (5, 5), (4, 4)] {
+    scores.record("Halt", couplings)
+    expect scores.best("Halt") == best
+  }
+
+  scores.record("Spur", 9)
   expect scores.best("Halt") == 4 and scores.best("Spur") == 9 and scores.best("Wharf") is none
 }
 
@@ -19,7 +23,7 @@ test "a finish sets the best score, and a worse one leaves it" {
 
 test "a finish over par has no star, and the twelve keep their own count" {
   var scores = Scores.new()
-  _ = scores.record("Primrose Halt", 2)
+  scores.record("Primrose Halt", 2)
   var player = Player.with_scores(scores)
   player.press("f\r")
   while not player.shows_count(1) { player.press(hinted_key(player.press("h"))) }

@@ -34,7 +34,8 @@ test "the list takes no keys in a terminal that starts too small, and q quits as
 
 test "the fresh yards screen takes no keys in a terminal that's too small" {
   var scores = Scores.new()
-  expect scores.record("Easy 1", 3) and scores.record("Medium 1", 6)
+  scores.record("Easy 1", 3)
+  scores.record("Medium 1", 6)
   var player = Player.with_scores(scores)
   before = player.press("f")
   player.resize(60, 15)
