@@ -7,14 +7,15 @@ import ./paint
 const entry_width = 74
 const entry_rows = 4
 
+// Any other key ends the typing of a number.
+pub fn is_for_typing(key: Key) -> Bool { key is :char('0'..='9') | :backspace }
+
 pub fn handle_key(edit app: App, key: Key) {
   proved require app.play is none
 
-  if key is :char(char) and char.to_digit(10) is some(digit) { return app.picker.type_digit(digit) }
-  if key is :backspace { return app.picker.take_back_digit() }
-
-  app.picker.end_typing()
   match key {
+    :char(char) if char.to_digit(10) is some(digit) => app.picker.type_digit(digit)
+    :backspace => app.picker.take_back_digit()
     :up => app.picker.step_grade(-1)
     :down => app.picker.step_grade(1)
     :left => app.picker.step_number(-1)

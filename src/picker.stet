@@ -5,7 +5,7 @@ import ./scores { Scores }
 pub type Picker {
   pub readonly grade: Grade = :easy,
   numbers: [Number; 3],
-  typed: Number? = none,  // The digits so far, which are shown in place of this grade's number.
+  before_typing: Number? = none,  // While this grade's number is being typed, what it was before.
   pub readonly has_refused_digit: Bool = false,
 }
 
@@ -22,7 +22,6 @@ pub fn Picker.new(scores: Scores) -> Picker {
 
 // The yard that a grade's entry shows.
 pub fn Picker.shown(self, grade: Grade) -> FreshYard {
-  if grade == @grade and @typed is some(number) { return FreshYard { grade, number } }
   FreshYard { grade, number: @numbers[Int(grade)] }
 }
 
@@ -30,32 +29,40 @@ pub fn Picker.chosen(self) -> FreshYard { @shown(@grade) }
 
 // The grades wrap around at each end.
 pub fn Picker.step_grade(edit self, step: Int) {
-  @end_typing()
   @grade = Grade.all[(Int(@grade) + step).floor_mod(Grade.all.size)]
 }
 
 // So do the numbers.
 pub fn Picker.step_number(edit self, step: Int) {
-  @end_typing()
-  @numbers[Int(@grade)] = (@chosen().number - 1 + step).floor_mod(last_number) + 1
+  edit number = @numbers[Int(@grade)]
+  number = (number - 1 + step).floor_mod(last_number) + 1
 }
 
 // A leading 0 or a fourth digit would make no number, so it's refused.
 pub fn Picker.type_digit(edit self, digit: Size) {
-  longer = Number.of((@typed else 0) * 10 + digit)
+  edit number = @numbers[Int(@grade)]
+  typed = if @before_typing is none { 0 } else { number }
+  longer = Number.of(typed * 10 + digit)
   @has_refused_digit = longer is none
-  @typed = longer else @typed
+  if longer is some(accepted) {
+    @before_typing = @before_typing else number
+    number = accepted
+  }
 }
 
+// With no digit left, the number from before the typing returns.
 pub fn Picker.take_back_digit(edit self) {
   @has_refused_digit = false
-  if @typed is some(number) { @typed = Number.of(number / 10) }
+  earlier = @before_typing else return
+  edit number = @numbers[Int(@grade)]
+  shorter = Number.of(number / 10)
+  number = shorter else earlier
+  if shorter is none { @before_typing = none }
 }
 
-// Keeps the number that's shown.
+// Keeps the number that's shown. The view calls this before any key that isn't for typing.
 pub fn Picker.end_typing(edit self) {
   claim @grade == old @grade and every grade: Grade { @shown(grade) == (old self).shown(grade) }
 
-  @has_refused_digit = false
-  if @typed.take() is some(number) { @numbers[Int(@grade)] = number }
+  (@before_typing, @has_refused_digit) = (none, false)
 }

@@ -76,16 +76,17 @@ fn handle_event(edit app: App, event: Event, has_room: Bool) -> Bool {
 
   :key(typed, mods) = event else return false
   key = if typed is :char(letter) { :char(letter.lower_ascii()) } else { typed }
+  if (key, mods) is (:char('c'), :ctrl) { return false }
+
+  is_for_typing = mods is :plain and fresh_screen.is_for_typing(key)
+  if has_room and not is_for_typing { app.picker.end_typing() }
+
   match (key, mods) {
-    (:char('c'), :ctrl) => return false
     (:char('q'), :plain) => quit_or_ask(edit app, has_room)
     _ if not has_room => {}
     _ if app.asks_to_quit => app.asks_to_quit = false
     (_, :plain) => handle_key(edit app, key)
-    else => {
-      app.picker.end_typing()
-      return false
-    }
+    else => return false
   }
 
   true
@@ -93,7 +94,6 @@ fn handle_event(edit app: App, event: Event, has_room: Bool) -> Bool {
 
 fn quit_or_ask(edit app: App, has_room: Bool) {
   if not has_room or app.asks_to_quit or app.count_in_play() == 0 { return ui.quit() }
-  app.picker.end_typing()
   app.asks_to_quit = true
 }
 
@@ -134,7 +134,6 @@ fn pass_to_screen(edit app: App, key: Key) {
   }
 
   if app.shows_help or key == :char('?') {
-    app.picker.end_typing()
     app.shows_help = not app.shows_help
     return
   }
