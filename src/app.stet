@@ -5,11 +5,26 @@ import ./grades { Grade, Number, last_number }
 import ./levels { Level }
 import ./picker { Picker }
 import ./play { Play }
+import ./replay { Control }
 import ./saving { Saving }
 import ./scores { Scores, is_best_of }
+import ./yard { Move }
 
 // The screen that yards are chosen on, and that leaving one goes back to.
 pub type Menu = list | fresh_yards
+
+// What a key or a timer can do to the open yard.
+pub type Action =
+  | make(Move)
+  | choose_siding(Size)
+  | throw_switches_by(Int)
+  | undo
+  | restart
+  | ask_for_hint
+  | start_replay
+  | control_replay(Control)
+  | close_replay
+  | animate
 
 pub type App {
   pub readonly scores: Scores,
@@ -17,7 +32,8 @@ pub type App {
   pub readonly selected: Size,  // A position in `levels.all`.
   pub picker: Picker,
   pub menu: Menu = :list,
-  pub play: Play? = none,  // The yard that's selected on the menu, or none while that's showing.
+  // The yard that's selected on the menu, or none while that's showing.
+  pub readonly play: Play? = none,
   pub shows_help: Bool = false,
   pub asks_to_quit: Bool = false,
 
@@ -28,7 +44,7 @@ pub type App {
   claim every level, left in @set_aside { left.level == level and left.is_in_play() }
 
   // Only a finish changes a score, or a better one from the file.
-  claim every method except [record_if_finished, merge_scores] { identical(@scores, old @scores) }
+  claim every method except [act, merge_scores] { identical(@scores, old @scores) }
 
   // Only leaving a yard touches those that are set aside.
   claim every method except [leave_yard, open_next] { identical(@set_aside, old @set_aside) }
@@ -129,11 +145,35 @@ pub fn App.open_next(edit self) {
 // Whether a yard is open and finished.
 pub fn App.has_finish(self) -> Bool { @play is some(current) and current.is_finished() }
 
-pub fn App.record_if_finished(edit self) {
-  claim @has_recorded(old self) and identical(@play, old @play) and @has_same_selection(old self)
+// This is the only way to change the open yard, so no finish goes unrecorded. A finish is recorded
+// as it happens, and not again while it stays on show.
+pub fn App.act(edit self, action: Action) {
+  proved require @play is not none
+  claim if (old self).has_finish() {
+    identical(@scores, old @scores)
+  } else {
+    @has_recorded(old self)
+  }
 
-  if @play is some(current) and current.is_finished() {
-    @scores.record(current.level.name, current.game.couplings())
+  claim @play?.level == (old @play)?.level and @has_same_selection(old self)
+
+  edit play = @play else panic("a yard is open")
+  was_finished = play.is_finished()
+  match action {
+    :make(move) => play.make(move)
+    :choose_siding(siding) => play.choose_siding(siding)
+    :throw_switches_by(step) => play.throw_switches_by(step)
+    :undo => play.undo()
+    :restart => play.restart()
+    :ask_for_hint => play.ask_for_hint()
+    :start_replay => play.start_replay()
+    :control_replay(control) => play.control_replay(control)
+    :close_replay => play.close_replay()
+    :animate => play.animate()
+  }
+
+  if play.is_finished() and not was_finished {
+    @scores.record(play.level.name, play.game.couplings())
     @saving = :due  // Even with no new best, since the file may have lost the old one.
   }
 }

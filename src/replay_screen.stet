@@ -1,18 +1,21 @@
 // The screen on which the solver's route is replayed.
 import extra/tui { Frame, Key }
+import ./app { App }
 import ./paint
 import ./play { Play }
 import ./replay { Replay }
 import ./words
 import ./yard_screen
 
-pub fn handle_key(edit play: Play, key: Key) {
+pub fn handle_key(edit app: App, key: Key) {
+  proved require app.play is not none
+
   match key {
-    :char(' ') => play.control_replay(:toggle_pause)
-    :right => play.control_replay(:step_forward)
-    :left => play.control_replay(:step_back)
-    :char('r') => play.control_replay(:restart)
-    :escape | :char('s') => play.close_replay()
+    :char(' ') => app.act(:control_replay(:toggle_pause))
+    :right => app.act(:control_replay(:step_forward))
+    :left => app.act(:control_replay(:step_back))
+    :char('r') => app.act(:control_replay(:restart))
+    :escape | :char('s') => app.act(:close_replay)
     else => {}
   }
 }

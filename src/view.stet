@@ -8,7 +8,6 @@ import ./levels { Level }
 import ./list_screen
 import ./motion
 import ./paint
-import ./play { Play }
 import ./replay_screen
 import ./yard_screen
 
@@ -43,7 +42,7 @@ fn show_at_size(edit app: App, columns: Size, rows: Size) {
 
   has_room = columns >= min_columns and rows >= min_rows
   ui.intercept_keys(event => handle_event(edit app, event, has_room))
-  if not app.shows_help and edit app.play is some(play) { run_timers(edit play) }
+  if not app.shows_help { run_timers(edit app) }
   ui.canvas((edit frame) => {
     paint.fill(edit frame, 0, frame.rows, paint.plain)
     if not has_room { return draw_too_small(edit frame) }
@@ -98,12 +97,15 @@ fn quit_or_ask(edit app: App, has_room: Bool) {
 }
 
 // A timer only runs while something is moving, so an idle screen takes no work.
-fn run_timers(edit play: Play) {
-  claim play.game == old play.game and play.level == old play.level
+fn run_timers(edit app: App) {
+  claim app.play?.game == (old app).play?.game and app.play?.level == (old app).play?.level
 
-  if play.is_moving() and ui.every("motion", motion.tick_time) { play.animate() }
-  if play.replay is some(replay) and replay.is_running() and ui.every("replay", replay_pace) {
-    play.control_replay(:advance)
+  if app.play is some(play) and play.is_moving() and ui.every("motion", motion.tick_time) {
+    app.act(:animate)
+  }
+
+  if app.play?.replay is some(replay) and replay.is_running() and ui.every("replay", replay_pace) {
+    app.act(:control_replay(:advance))
   }
 }
 
@@ -122,12 +124,6 @@ fn handle_key(edit app: App, key: Key) {
       or app.attempt(level) == (old app).attempt(level)
   }
 
-  had_finish = app.has_finish()
-  pass_to_screen(edit app, key)
-  if not had_finish { app.record_if_finished() }
-}
-
-fn pass_to_screen(edit app: App, key: Key) {
   // No key reaches the player's game while the replay is showing.
   claim if old app.play is some(before) and before.replay is not none {
     app.play is some(after) and after.game == before.game
@@ -138,17 +134,13 @@ fn pass_to_screen(edit app: App, key: Key) {
     return
   }
 
-  edit play = app.play else return match app.menu {
+  play = app.play else return match app.menu {
     :list => list_screen.handle_key(edit app, key)
     :fresh_yards => fresh_screen.handle_key(edit app, key)
   }
 
-  if play.replay is not none { return replay_screen.handle_key(edit play, key) }
-  match key {
-    :char('y') | :escape => app.leave_yard()
-    :char('n') | :enter if play.is_finished() => app.open_next()
-    else => yard_screen.handle_key(edit play, key)
-  }
+  if play.replay is not none { return replay_screen.handle_key(edit app, key) }
+  yard_screen.handle_key(edit app, key)
 }
 
 fn draw_too_small(edit frame: Frame) {

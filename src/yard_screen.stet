@@ -1,5 +1,6 @@
 // The screen on which a yard is played: the order above, the yard, and then a message and the keys.
 import extra/tui { Frame, Key, Style }
+import ./app { App }
 import ./motion { Motion }
 import ./paint
 import ./play { Play }
@@ -13,21 +14,25 @@ import ./yard { Yard }
 const footer_rows = 4  // Two for the message, and two for the keys.
 const order_label_width = 18
 
-pub fn handle_key(edit play: Play, key: Key) {
+pub fn handle_key(edit app: App, key: Key) {
+  proved require app.play is not none
+
   match key {
     :char(digit) if digit.to_digit(10) is some(number) and number > 0 => {
-      play.choose_siding(number - 1)
+      app.act(:choose_siding(number - 1))
     }
-    :up => play.throw_switches_by(-1)
-    :down => play.throw_switches_by(1)
-    :right => play.make(:push_in)
-    :left => play.make(:pull_out)
-    :char('c') => play.make(:couple)
-    :char('u') => play.make(:uncouple)
-    :char('z') | :backspace => play.undo()
-    :char('h') => play.ask_for_hint()
-    :char('s') => play.start_replay()
-    :char('r') => play.restart()
+    :up => app.act(:throw_switches_by(-1))
+    :down => app.act(:throw_switches_by(1))
+    :right => app.act(:make(:push_in))
+    :left => app.act(:make(:pull_out))
+    :char('c') => app.act(:make(:couple))
+    :char('u') => app.act(:make(:uncouple))
+    :char('z') | :backspace => app.act(:undo)
+    :char('h') => app.act(:ask_for_hint)
+    :char('s') => app.act(:start_replay)
+    :char('r') => app.act(:restart)
+    :char('y') | :escape => app.leave_yard()
+    :char('n') | :enter if app.has_finish() => app.open_next()
     else => {}
   }
 }
