@@ -1,17 +1,20 @@
-// The state of the whole program. This module knows nothing about the screen.
+// The state of the whole program. This module knows nothing about keys or drawing.
 import ./dealer
 import ./game { Game }
 import ./grades { Grade, Number, last_number }
 import ./levels { Level }
 import ./picker { Picker }
 import ./play { Play }
-import ./replay { Control }
+import ./replay { Control, Replay }
 import ./saving { Saving }
 import ./scores { Scores, is_best_of }
 import ./yard { Move }
 
 // The screen that yards are chosen on, and that leaving one goes back to.
 pub type Menu = list | fresh_yards
+
+// What's showing, with what it shows.
+pub type Screen = help | list | fresh_yards | yard(read Play) | replay(read Play, read Replay)
 
 // What a key or a timer can do to the open yard.
 pub type Action =
@@ -56,6 +59,17 @@ pub fn App.new(take scores: Scores, take saving: Saving = :done) -> App {
   selected = levels.all.find_where(level => scores.best(level.name) is none) else 0
   picker = Picker.new(scores)
   App { scores, saving, selected, picker }
+}
+
+// Keys, timers and drawing all go by this.
+pub fn App.screen(self) -> Screen {
+  if @shows_help { return :help }
+  play = @play else return match @menu {
+    :list => :list
+    :fresh_yards => :fresh_yards
+  }
+
+  if play.replay is some(replay) { :replay(play, replay) } else { :yard(play) }
 }
 
 // The list wraps around at each end.

@@ -38,11 +38,11 @@ fn show_at_size(edit app: App, columns: Size, rows: Size) {
       and app.has_same_attempts(old app)
   }
 
-  claim before handle_event(_, _, can_ask) { can_ask == (columns >= 80 and rows >= 22) }
+  claim before handle_global_keys(_, _, can_ask) { can_ask == (columns >= 80 and rows >= 22) }
 
   has_room = columns >= min_columns and rows >= min_rows
-  ui.intercept_keys(event => handle_event(edit app, event, has_room))
-  if not app.shows_help { run_timers(edit app) }
+  ui.intercept_keys(event => handle_global_keys(edit app, event, has_room))
+  if app.screen() is :yard(_) | :replay(_, _) { run_timers(edit app) }
   ui.canvas((edit frame) => {
     paint.fill(edit frame, 0, frame.rows, paint.plain)
     if not has_room { return draw_too_small(edit frame) }
@@ -51,8 +51,10 @@ fn show_at_size(edit app: App, columns: Size, rows: Size) {
   })
 }
 
-// Returns false to pass the event on to the library, which quits at Ctrl-C and suspends at Ctrl-Z.
-fn handle_event(edit app: App, event: Event, has_room: Bool) -> Bool {
+// Keeps the rules that hold whichever screen is showing: quitting, the end of typing, and a
+// terminal that's too small. Returns false to leave the event to the library, which quits at Ctrl-C
+// and suspends at Ctrl-Z.
+fn handle_global_keys(edit app: App, event: Event, has_room: Bool) -> Bool {
   claim if (old app).is_on_selected() { app.is_on_selected() }
 
   // Every finish is marked for saving, whatever its count, and no other key is.
@@ -84,7 +86,7 @@ fn handle_event(edit app: App, event: Event, has_room: Bool) -> Bool {
     (:char('q'), :plain) => quit_or_ask(edit app, has_room)
     _ if not has_room => {}
     _ if app.asks_to_quit => app.asks_to_quit = false
-    (_, :plain) => handle_key(edit app, key)
+    (_, :plain) => handle_screen_keys(edit app, key)
     else => return false
   }
 
@@ -96,20 +98,8 @@ fn quit_or_ask(edit app: App, has_room: Bool) {
   app.asks_to_quit = true
 }
 
-// A timer only runs while something is moving, so an idle screen takes no work.
-fn run_timers(edit app: App) {
-  claim app.play?.game == (old app).play?.game and app.play?.level == (old app).play?.level
-
-  if app.play is some(play) and play.is_moving() and ui.every("motion", motion.tick_time) {
-    app.act(:animate)
-  }
-
-  if app.play?.replay is some(replay) and replay.is_running() and ui.every("replay", replay_pace) {
-    app.act(:control_replay(:advance))
-  }
-}
-
-fn handle_key(edit app: App, key: Key) {
+// Gives a plain key to the screen that's showing. Any key closes the help.
+fn handle_screen_keys(edit app: App, key: Key) {
   claim if (old app).has_finish() {
     identical(app.scores, old app.scores)
   } else {
@@ -129,18 +119,27 @@ fn handle_key(edit app: App, key: Key) {
     app.play is some(after) and after.game == before.game
   }
 
-  if app.shows_help or key == :char('?') {
-    app.shows_help = not app.shows_help
-    return
-  }
-
-  play = app.play else return match app.menu {
+  match app.screen() {
+    :help => app.shows_help = false
+    _ if key == :char('?') => app.shows_help = true
     :list => list_screen.handle_key(edit app, key)
     :fresh_yards => fresh_screen.handle_key(edit app, key)
+    :yard(_) => yard_screen.handle_key(edit app, key)
+    :replay(_, _) => replay_screen.handle_key(edit app, key)
+  }
+}
+
+// A timer only runs while something is moving, so an idle screen takes no work.
+fn run_timers(edit app: App) {
+  claim app.play?.game == (old app).play?.game and app.play?.level == (old app).play?.level
+
+  if app.play is some(play) and play.is_moving() and ui.every("motion", motion.tick_time) {
+    app.act(:animate)
   }
 
-  if play.replay is not none { return replay_screen.handle_key(edit app, key) }
-  yard_screen.handle_key(edit app, key)
+  if app.play?.replay is some(replay) and replay.is_running() and ui.every("replay", replay_pace) {
+    app.act(:control_replay(:advance))
+  }
 }
 
 fn draw_too_small(edit frame: Frame) {
@@ -150,19 +149,21 @@ fn draw_too_small(edit frame: Frame) {
 }
 
 fn draw(edit frame: Frame, app: App) {
-  if app.shows_help {
-    help_screen.draw(edit frame)
-  } else if app.play is some(play) {
-    if play.replay is some(replay) { return replay_screen.draw(edit frame, play, replay) }
-    yard_screen.draw(edit frame, play, app.scores.best(play.level.name))
-    if play.is_finished() { draw_score_trouble(edit frame, frame.rows - 3, app) }
-  } else {
-    match app.menu {
-      :list => list_screen.draw(edit frame, app)
-      :fresh_yards => fresh_screen.draw(edit frame, app)
+  match app.screen() {
+    :help => help_screen.draw(edit frame)
+    :list => {
+      list_screen.draw(edit frame, app)
+      draw_score_trouble(edit frame, frame.rows - 2, app)
     }
-
-    draw_score_trouble(edit frame, frame.rows - 2, app)
+    :fresh_yards => {
+      fresh_screen.draw(edit frame, app)
+      draw_score_trouble(edit frame, frame.rows - 2, app)
+    }
+    :yard(play) => {
+      yard_screen.draw(edit frame, play, app.scores.best(play.level.name))
+      if play.is_finished() { draw_score_trouble(edit frame, frame.rows - 3, app) }
+    }
+    :replay(play, replay) => replay_screen.draw(edit frame, play, replay)
   }
 }
 
