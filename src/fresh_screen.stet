@@ -1,6 +1,7 @@
 // The screen on which the player chooses a fresh yard, by its grade and its number.
 import extra/tui { Frame, Key, Style }
 import ./app { App }
+import ./footer
 import ./grades { FreshYard, Grade, Number, last_number }
 import ./paint
 
@@ -35,14 +36,15 @@ pub fn draw(edit frame: Frame, app: App) {
     paint.centered(edit frame, top + Grade.all.size * entry_rows, message, paint.warning)
   }
 
-  paint.key_bar(edit frame, frame.rows - 1, [
+  keys: List<(Str, Str)> = [
     ("↑↓", "grade"),
     ("←→ 0-9", "number"),
     ("Enter", "play"),
     ("Esc", "back"),
     ("?", "help"),
     ("q", "quit"),
-  ])
+  ]
+  footer.draw(edit frame, [keys], note: footer.score_warning(app.saving))
 }
 
 fn draw_entry(edit frame: Frame, row: Int, app: App, grade: Grade) {

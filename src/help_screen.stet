@@ -1,5 +1,6 @@
 // How to play.
 import extra/tui { Frame }
+import ./footer
 import ./paint
 
 const rules = """
@@ -37,5 +38,5 @@ pub fn draw(edit frame: Frame) {
     frame.put(left + 10, row, action, paint.plain)
   }
 
-  paint.key_bar(edit frame, frame.rows - 1, [("Esc", "back"), ("q", "quit")])
+  footer.draw(edit frame, [[("Esc", "back"), ("q", "quit")]])
 }

@@ -1,6 +1,7 @@
 // The opening screen, which lists the yards with their pars and the player's best scores.
 import extra/tui { Frame, Key, Style }
 import ./app { App }
+import ./footer
 import ./levels { Level }
 import ./paint
 import ./rolling_stock
@@ -48,13 +49,14 @@ pub fn draw(edit frame: Frame, app: App) {
   }
 
   paint.centered(edit frame, top + 6 + levels.all.size, selected.story, paint.plain)
-  paint.key_bar(edit frame, frame.rows - 1, [
+  keys: List<(Str, Str)> = [
     ("↑↓", "choose"),
     ("Enter", "play"),
     ("f", "fresh yards"),
     ("?", "how to play"),
     ("q", "quit"),
-  ])
+  ]
+  footer.draw(edit frame, [keys], note: footer.score_warning(app.saving))
 }
 
 fn is_at_par(level: Level, best: Size?) -> Bool { best == level.par }

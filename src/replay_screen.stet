@@ -1,6 +1,7 @@
 // The screen on which the solver's route is replayed.
 import extra/tui { Frame, Key }
 import ./app { App }
+import ./footer { Line }
 import ./paint
 import ./play { Play }
 import ./replay { Replay }
@@ -35,15 +36,14 @@ pub fn draw(edit frame: Frame, play: Play, replay: Replay) {
     "This is how the yard started."
   }
 
-  progress = "Move {game.moves.size} of {replay.route.size}"
-  paint.centered(edit frame, frame.rows - 4, caption, paint.advice)
-  paint.centered(edit frame, frame.rows - 3, progress, paint.faint)
-
   pause = if replay.is_paused { "play" } else { "pause" }
-  paint.key_bar(edit frame, frame.rows - 2, [
-    ("Space", pause),
-    ("←", "step back"),
-    ("→", "step on"),
-  ])
-  paint.key_bar(edit frame, frame.rows - 1, [("r", "restart"), ("Esc", "back"), ("q", "quit")])
+  footer.draw(
+    edit frame,
+    [
+      [("Space", pause), ("←", "step back"), ("→", "step on")],
+      [("r", "restart"), ("Esc", "back"), ("q", "quit")],
+    ],
+    note: Line { text: "Move {game.moves.size} of {replay.route.size}", style: paint.faint },
+    message: Line { text: caption, style: paint.advice },
+  )
 }

@@ -2,6 +2,7 @@
 import extra/term_ui as ui
 import extra/tui { Event, Frame, Key }
 import ./app { App }
+import ./footer
 import ./fresh_screen
 import ./help_screen
 import ./levels { Level }
@@ -45,9 +46,7 @@ fn show_at_size(edit app: App, columns: Size, rows: Size) {
   if app.screen() is :yard(_) | :replay(_, _) { run_timers(edit app) }
   ui.canvas((edit frame) => {
     paint.fill(edit frame, 0, frame.rows, paint.plain)
-    if not has_room { return draw_too_small(edit frame) }
-    draw(edit frame, app)
-    if app.asks_to_quit { draw_quit_question(edit frame, app) }
+    if has_room { draw(edit frame, app) } else { draw_too_small(edit frame) }
   })
 }
 
@@ -151,38 +150,14 @@ fn draw_too_small(edit frame: Frame) {
 fn draw(edit frame: Frame, app: App) {
   match app.screen() {
     :help => help_screen.draw(edit frame)
-    :list => {
-      list_screen.draw(edit frame, app)
-      draw_score_trouble(edit frame, frame.rows - 2, app)
-    }
-    :fresh_yards => {
-      fresh_screen.draw(edit frame, app)
-      draw_score_trouble(edit frame, frame.rows - 2, app)
-    }
-    :yard(play) => {
-      yard_screen.draw(edit frame, play, app.scores.best(play.level.name))
-      if play.is_finished() { draw_score_trouble(edit frame, frame.rows - 3, app) }
-    }
+    :list => list_screen.draw(edit frame, app)
+    :fresh_yards => fresh_screen.draw(edit frame, app)
+    :yard(play) => yard_screen.draw(edit frame, play, app.scores.best(play.level.name), app.saving)
     :replay(play, replay) => replay_screen.draw(edit frame, play, replay)
   }
-}
 
-fn draw_score_trouble(edit frame: Frame, row: Int, app: App) {
-  if app.saving.warning() is some(warning) { draw_warning(edit frame, row, warning) }
-}
-
-// This takes the last row, where every screen lists keys.
-fn draw_quit_question(edit frame: Frame, app: App) {
-  yards = app.count_in_play().with_noun("yard", "yards")
-  draw_warning(
-    edit frame,
-    frame.rows - 1,
-    "Quit and lose {yards} in play? q quits. Any other key stays.",
-  )
-}
-
-// A warning takes the place of whatever is on its row.
-fn draw_warning(edit frame: Frame, row: Int, text: Str) {
-  paint.fill(edit frame, row, row + 1, paint.plain)
-  paint.centered(edit frame, row, tui.truncate(text, frame.columns), paint.warning)
+  if app.asks_to_quit {
+    yards = app.count_in_play().with_noun("yard", "yards")
+    footer.draw_question(edit frame, "Quit and lose {yards} in play? q quits. Any other key stays.")
+  }
 }

@@ -1,17 +1,18 @@
 // The screen on which a yard is played: the order above, the yard, and then a message and the keys.
-import extra/tui { Frame, Key, Style }
+import extra/tui { Frame, Key }
 import ./app { App }
+import ./footer { Line }
 import ./motion { Motion }
 import ./paint
 import ./play { Play }
 import ./rolling_stock { Scale }
+import ./saving { Saving }
 import ./scene
 import ./scenery
 import ./track_plan { TrackPlan }
 import ./words
 import ./yard { Yard }
 
-const footer_rows = 4  // Two for the message, and two for the keys.
 const order_label_width = 18
 
 pub fn handle_key(edit app: App, key: Key) {
@@ -37,25 +38,15 @@ pub fn handle_key(edit app: App, key: Key) {
   }
 }
 
-pub fn draw(edit frame: Frame, play: Play, best: Size?) {
+pub fn draw(edit frame: Frame, play: Play, best: Size?, saving: Saving) {
   best_text = if best is some(count) { "   Best {count}" } else { "" }
   tally = "Couplings {play.game.couplings()}   Par {play.par}{best_text}"
   paint.title_bar(edit frame, play.level.name, tally)
   draw_order_and_yard(edit frame, play.game.yard, play.motion)
-
-  (text, style) = message(play)
-  paint.centered(edit frame, frame.rows - 4, text, style)
-  if play.notice is :hint(_, best_total) {
-    paint.centered(edit frame, frame.rows - 3, words.outlook(best_total, play.par), paint.plain)
-  } else if play.notice is :undone(_) and play.is_finished() {
-    verdict = words.verdict(play.game.couplings(), play.par)
-    paint.centered(edit frame, frame.rows - 3, verdict, paint.good)
-  }
-
-  draw_keys(edit frame, play)
+  draw_footer(edit frame, play, saving)
 }
 
-fn draw_keys(edit frame: Frame, play: Play) {
+fn draw_footer(edit frame: Frame, play: Play, saving: Saving) {
   switch_keys = "1-{play.game.yard.cars.sidings.size}"
   main_keys: List<(Str, Str)> = if play.is_finished() {
     [("s", "watch the solver's route"), ("n", "next yard")]
@@ -69,7 +60,7 @@ fn draw_keys(edit frame: Frame, play: Play) {
     ]
   }
 
-  other_keys = [
+  other_keys: List<(Str, Str)> = [
     ("z", "undo"),
     ("h", "hint"),
     ("r", "restart"),
@@ -77,22 +68,35 @@ fn draw_keys(edit frame: Frame, play: Play) {
     ("?", "help"),
     ("q", "quit"),
   ]
-  paint.key_bar(edit frame, frame.rows - 2, main_keys)
-  paint.key_bar(edit frame, frame.rows - 1, other_keys)
+  footer.draw(edit frame, [main_keys, other_keys], note: note(play, saving), message: message(play))
 }
 
-fn message(play: Play) -> (Text, Style) {
+fn message(play: Play) -> Line {
   yard = play.game.yard
-  match play.notice {
+  (text, style) = match play.notice {
     :story => (play.level.story, paint.plain)
-    :moved(_, _) if yard.is_finished() =>
-      (words.verdict(play.game.couplings(), play.par), paint.good)
+    :moved(_, _) if yard.is_finished() => return verdict(play)
     :moved(move, from) => (words.moved(move, from, yard), paint.plain)
     :refused(reason) => (words.refused(reason, yard), paint.warning)
     :undone(step) => (words.undone(step), paint.plain)
     :hint(next, _) => (words.hint(next, yard), paint.advice)
     :nothing_to_undo => ("There's nothing to undo.", paint.warning)
   }
+
+  Line { text, style }
+}
+
+fn note(play: Play, saving: Saving) -> Line? {
+  if play.is_finished() and footer.score_warning(saving) is some(warning) { return warning }
+  match play.notice {
+    :hint(_, best_total) => Line { text: words.outlook(best_total, play.par), style: paint.plain }
+    :undone(_) if play.is_finished() => verdict(play)
+    else => none
+  }
+}
+
+fn verdict(play: Play) -> Line {
+  Line { text: words.verdict(play.game.couplings(), play.par), style: paint.good }
 }
 
 // Fills the rows between the title bar and the footer.
@@ -109,7 +113,7 @@ pub fn draw_order_and_yard(edit frame: Frame, yard: Yard, motion: Motion) {
   rolling_stock.draw_train(edit frame, left + order_label_width, rail_row, order, scale)
 
   top = rail_row + 1
-  var area = paint.blank_frame(frame.columns, frame.rows - top - footer_rows)
+  var area = paint.blank_frame(frame.columns, frame.rows - top - footer.full_height)
   plan = TrackPlan.fit(yard.layout, area.columns, area.rows) else panic("the screen is too small")
   scenery.draw(edit area, plan.top_row(), seed: u64(order.sum(car => Int(car)) + order.size))
   scene.draw(edit area, plan, yard, motion)
