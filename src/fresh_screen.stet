@@ -4,6 +4,7 @@ import ./app { App }
 import ./footer
 import ./grades { FreshYard, Grade, Number, last_number }
 import ./paint
+import ./words
 
 const entry_width = 74
 const entry_rows = 4
@@ -50,14 +51,16 @@ pub fn draw(edit frame: Frame, app: App) {
 fn draw_entry(edit frame: Frame, row: Int, app: App, grade: Grade) {
   fresh = app.picker.shown(grade)
   is_selected = grade == app.picker.grade
+  is_at_par = app.scores.is_at_par(fresh.name(), fresh.par())
   name = "  {if is_selected { "▶" } else { " " }} {fresh.name()}"
   par = "Par {fresh.par()}"
-  count = if app.scores.best(fresh.name()) is some(fewest) { "{fewest}" } else { "-" }
-  best = "Best {count}{if is_at_par(app, fresh) { " ★" } else { "" }}"
-  tally = "{grade.yards().count(other => is_at_par(app, other))} of {last_number} at par  "
+  star = if is_at_par { " ★" } else { "" }
+  best = "Best {words.best_or_dash(app.scores.best(fresh.name()))}{star}"
+  at_par = grade.yards().count(other => app.scores.is_at_par(other.name(), other.par()))
+  tally = "{at_par} of {last_number} at par  "
   left = name.pad_end(22) + par.pad_end(12) + best
 
-  style = if is_at_par(app, fresh) { paint.good } else { paint.plain }
+  style = if is_at_par { paint.good } else { paint.plain }
   text = left.pad_end(entry_width - tally.size) + tally
   paint.centered(edit frame, row, text, Style { ..style, reverse: is_selected })
 
@@ -74,8 +77,6 @@ fn in_play_text(numbers: [Number], width: Int) -> Text {
   if whole.size <= width { return whole }
   whole.first_bytes(width - 1).cut_last(' ').0 + " …"
 }
-
-fn is_at_par(app: App, fresh: FreshYard) -> Bool { app.scores.best(fresh.name()) == fresh.par() }
 
 test in_play_text {
   [1, 20, 300], 19 => "In play: 1, 20, 300"

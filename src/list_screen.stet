@@ -2,9 +2,10 @@
 import extra/tui { Frame, Key, Style }
 import ./app { App }
 import ./footer
-import ./levels { Level }
+import ./levels
 import ./paint
 import ./rolling_stock
+import ./words
 
 const table_width = 74
 
@@ -21,7 +22,7 @@ pub fn handle_key(edit app: App, key: Key) {
 }
 
 pub fn draw(edit frame: Frame, app: App) {
-  at_par = levels.all.count(level => is_at_par(level, app.scores.best(level.name)))
+  at_par = levels.all.count(level => app.scores.is_at_par(level.name, level.par))
   paint.title_bar(edit frame, "Freight Yard Sorting", "{at_par} of {levels.all.size} at par")
 
   // The selected yard's train, the headings, the yards and the story, with a row between each.
@@ -35,18 +36,7 @@ pub fn draw(edit frame: Frame, app: App) {
 
   headings = table_row(["", "Yard", "Lead", "Sidings", "Par", "Best", "", ""])
   paint.centered(edit frame, top + 4, headings, paint.faint)
-  for at, level in levels.all {
-    best = app.scores.best(level.name)
-    style = if is_at_par(level, best) { paint.good } else { paint.plain }
-    text = level_row(
-      at,
-      level,
-      best,
-      is_selected: at == app.selected,
-      is_in_play: app.is_set_aside(level),
-    )
-    paint.centered(edit frame, top + 5 + at, text, Style { ..style, reverse: at == app.selected })
-  }
+  for at in 0..levels.all.size { draw_row(edit frame, top + 5 + at, app, at) }
 
   paint.centered(edit frame, top + 6 + levels.all.size, selected.story, paint.plain)
   keys: List<(Str, Str)> = [
@@ -59,20 +49,24 @@ pub fn draw(edit frame: Frame, app: App) {
   footer.draw(edit frame, [keys], note: footer.score_warning(app.saving))
 }
 
-fn is_at_par(level: Level, best: Size?) -> Bool { best == level.par }
-
-fn level_row(at: Size, level: Level, best: Size?, is_selected: Bool, is_in_play: Bool) -> Text {
+fn draw_row(edit frame: Frame, row: Int, app: App, at: Size) {
+  level = levels.all[at]
   layout = level.start.layout
-  table_row([
+  is_selected = at == app.selected
+  is_at_par = app.scores.is_at_par(level.name, level.par)
+  text = table_row([
     if is_selected { "▶ {at + 1}" } else { "{at + 1}" },
     level.name,
     "{layout.lead_room}",
     layout.siding_rooms.map(room => "{room}").join("-"),
     "{level.par}",
-    if best is some(count) { "{count}" } else { "-" },
-    if is_at_par(level, best) { "★" } else { "" },
-    if is_in_play { "in play" } else { "" },
+    words.best_or_dash(app.scores.best(level.name)),
+    if is_at_par { "★" } else { "" },
+    if app.is_set_aside(level) { "in play" } else { "" },
   ])
+
+  style = if is_at_par { paint.good } else { paint.plain }
+  paint.centered(edit frame, row, text, Style { ..style, reverse: is_selected })
 }
 
 fn table_row(cells: [Text; 8]) -> Text {

@@ -9,6 +9,9 @@ pub fn Scores.new() -> Scores { Scores {} }
 
 pub fn Scores.best(self, yard_name: Str) -> Size? { @best_by_yard.get(yard_name) }
 
+// A best that's below par can only have been edited into the file, and doesn't count.
+pub fn Scores.is_at_par(self, yard_name: Str, par: Size) -> Bool { @best(yard_name) == par }
+
 // Keeps a score if it's the first for its yard, or better than the one there.
 pub fn Scores.record(edit self, yard_name: Str, couplings: Size) {
   claim @best(yard_name) == min(couplings, (old self).best(yard_name) else couplings)

@@ -1,4 +1,4 @@
-// What the player is told about each move.
+// What the player is told about each move and each score.
 import ./game { Step }
 import ./solver { Hint }
 import ./yard { Move, Refusal, Yard }
@@ -74,6 +74,11 @@ pub fn hint(next: Hint, yard: Yard) -> Text {
   }
 
   "Hint: {key}. There's nothing more to do in siding {siding}."
+}
+
+// A yard's best score, as the menus list it.
+pub fn best_or_dash(best: Size?) -> Text {
+  if best is some(count) { "{count}" } else { "-" }
 }
 
 pub fn outlook(best_total: Size, par: Size) -> Text {
