@@ -40,17 +40,22 @@ pub type App {
   pub shows_help: Bool = false,
   pub asks_to_quit: Bool = false,
 
-  // The yards that were in play when the player last left them. They're shared, since the state is
-  // copied at every key.
+  // The yards that are in play but not open. They're shared, since the state is copied at every
+  // key.
   set_aside: Map<Level, Frozen<Play>> = Map(),
 }
   claim every level, left in @set_aside { left.level == level and left.is_in_play() }
 
+  // No yard is in two places.
+  claim if @play is some(open) { not @set_aside.has(open.level) }
+
   // Only a finish changes a score, or a better one from the file.
   claim every method except [act, merge_scores] { identical(@scores, old @scores) }
 
-  // Only leaving a yard touches those that are set aside.
-  claim every method except [leave_yard, open_next] { identical(@set_aside, old @set_aside) }
+  // Only opening or leaving a yard touches those that are set aside.
+  claim every method except [open_selected, leave_yard, open_next] {
+    identical(@set_aside, old @set_aside)
+  }
 
 // Selects the first yard that hasn't been finished.
 pub fn App.new(take scores: Scores, take saving: Saving = :done) -> App {
@@ -79,16 +84,21 @@ pub fn App.select_by(edit self, step: Int) {
   @selected = (@selected + step).floor_mod(levels.all.size)
 }
 
-// Whether the list should say that the player has left an attempt at this yard.
-pub fn App.is_set_aside(self, level: Level) -> Bool {
-  claim if @play is none { result == (@attempt(level) is not none) }
-
-  @set_aside.has(level)
+// The yards in play are all those that are set aside, and this one.
+fn App.open_in_play(self) -> read Level? {
+  if @play is some(open) and open.is_in_play() { open.level } else { none }
 }
 
-// The numbers in a grade at which the player has left an attempt, lowest first.
-pub fn App.numbers_set_aside(self, grade: Grade) -> List<Number> {
-  fresh_yards = @set_aside.filter_map((level, _) => level.fresh)
+pub fn App.is_in_play(self, level: Level) -> Bool {
+  claim result == (@attempt(level) is not none)
+
+  @set_aside.has(level) or @open_in_play() == level
+}
+
+// The numbers of a grade's yards that are in play, lowest first.
+pub fn App.numbers_in_play(self, grade: Grade) -> List<Number> {
+  var fresh_yards = @set_aside.filter_map((level, _) => level.fresh)
+  if @open_in_play()?.fresh is some(open) { fresh_yards.push(open) }
   fresh_yards.filter(fresh => fresh.grade == grade).map(fresh => fresh.number).sorted()
 }
 
@@ -96,11 +106,7 @@ pub fn App.numbers_set_aside(self, grade: Grade) -> List<Number> {
 pub fn App.count_in_play(self) -> Size {
   claim every level: Level { result > 0 or @attempt(level) is none }
 
-  open = @play else return @set_aside.size
-
-  // A yard that's been reopened is still set aside too, as it was left.
-  others = @set_aside.size - Int(@set_aside.has(open.level))
-  others + Int(open.is_in_play())
+  @set_aside.size + Int(@open_in_play() is not none)
 }
 
 // The yard that's selected on the menu. If that's a fresh one, this deals it.
@@ -119,9 +125,12 @@ pub fn App.open_selected(edit self) {
   claim @has_same_attempts(old self) and @has_same_selection(old self)
   claim @play is some(opened) and @is_selected(opened.level)
   claim @is_as_left(old self)
+  claim every level: Level {
+    @is_open(level) or identical(@set_aside.get(level), (old @set_aside).get(level))
+  }
 
   level = @selected_level()
-  @play = if @set_aside.get(level) is some(left) { left.value } else { Play.new(level) }
+  @play = if @set_aside.swap_remove(level) is some(left) { left.value } else { Play.new(level) }
 }
 
 pub fn App.leave_yard(edit self) {
@@ -131,11 +140,7 @@ pub fn App.leave_yard(edit self) {
   }
 
   left = @play.take() else return
-  if left.is_in_play() {
-    @set_aside[left.level] = Frozen.of(left)
-  } else {
-    _ = @set_aside.swap_remove(left.level)
-  }
+  if left.is_in_play() { @set_aside[left.level] = Frozen.of(left) }
 }
 
 // After the last yard of the list or of a grade, this goes back to the menu.

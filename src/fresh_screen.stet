@@ -66,7 +66,7 @@ fn draw_entry(edit frame: Frame, row: Int, app: App, grade: Grade) {
 
   // This starts under the yard's name, and may run on to the edge of a wide terminal.
   column = (frame.columns - entry_width) / 2 + 4
-  in_play = in_play_text(app.numbers_set_aside(grade), frame.columns - column - 1)
+  in_play = in_play_text(app.numbers_in_play(grade), frame.columns - column - 1)
   frame.put(column, row + 1, in_play, paint.plain)
 }
 

@@ -66,6 +66,18 @@ test "a fresh yard is in play until it's finished or undone, and going on brings
   expect numbers_in_play(player.press("zy")) == ["None in play", "In play: 2", "None in play"]
 }
 
+test "the open yard is in play just while it has something to undo, even when it's reopened" {
+  var player = Player.new(80, 22)
+  player.press("f7\r>y3\r>y7\r")
+  level = player.app.play?.level else panic("it's open")
+  expect player.app.is_in_play(level) and player.app.count_in_play() == 2
+  expect player.app.numbers_in_play(:easy) == [3, 7]
+
+  player.press("z")
+  expect not player.app.is_in_play(level) and player.app.count_in_play() == 1
+  expect player.app.numbers_in_play(:easy) == [3]
+}
+
 test "fifty Hard yards can be in play, and as many are listed as fit" {
   set_time_limit(120s)
   var player = Player.new(80, 22), starts = List<Yard>()

@@ -62,7 +62,7 @@ fn draw_row(edit frame: Frame, row: Int, app: App, at: Size) {
     "{level.par}",
     words.best_or_dash(app.scores.best(level.name)),
     if is_at_par { "★" } else { "" },
-    if app.is_set_aside(level) { "in play" } else { "" },
+    if app.is_in_play(level) { "in play" } else { "" },
   ])
 
   style = if is_at_par { paint.good } else { paint.plain }
