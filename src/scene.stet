@@ -148,7 +148,7 @@ fn engine_column(plan: TrackPlan, yard: Yard, motion: Motion) -> Int {
     <= plan.exact_stop(yard.route) - yard.standing().size * plan.scale.width
 
   in_siding = pushed_in_column(plan, yard)
-  match motion.run {
+  match motion.phase {
     :standing => if yard.is_pushed_in { in_siding } else { plan.lead_start }
     :pushing => motion.between(plan.lead_start, in_siding)
     :pulling => motion.between(in_siding, plan.lead_start)
@@ -165,7 +165,7 @@ fn pushed_in_column(plan: TrackPlan, yard: Yard) -> Int {
 // The smoke trails from the chimney, away from where the train is going.
 fn draw_smoke(edit frame: Frame, plan: TrackPlan, yard: Yard, front: Int, motion: Motion) {
   row = plan.rail_row(yard.route, front + plan.scale.width / 2) - plan.scale.height
-  drift = if motion.run is :pushing { -1 } else { 1 }
+  drift = if motion.phase is :pushing { -1 } else { 1 }
   for at, puff in ["▓", "▒", "▒", "░", "░", "░"] {
     is_gap = (at - motion.tick / 2).floor_mod(3) == 0
     if not is_gap { frame.put(front + 1 + drift * at, row, puff, paint.faint) }

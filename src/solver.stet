@@ -20,9 +20,9 @@ data Effort { couplings: u16, trips: u16 }
 Effort is Ordered
 
 // The same for a finish that begins with a given trip, which may not fit an Effort's fields.
-data Outlook { couplings: Size, trips: Size }
+data WideEffort { couplings: Size, trips: Size }
 
-Outlook is Ordered
+WideEffort is Ordered
 
 // A trip that leads to the arrangement at position `to`.
 data Link { to: u32, couplings: u16 }
@@ -100,7 +100,7 @@ pub fn Solution.fewest_couplings(self, yard: Yard) -> Size {
       is_enough(yard.layout, keys, @efforts, yard.position(), count)
     }
 
-    needed = @outlook_by(yard, trip).couplings
+    needed = @effort_by(yard, trip).couplings
     if fewest is some(known) and known <= needed { continue }
     fewest = needed
   }
@@ -200,7 +200,7 @@ fn Solution.best_trip(self, yard: Yard) -> Trip {
   trips = options(yard)
   best = trips.min_by(trip => {
     turns_away = trip.siding != yard.route or trip.keep == yard.cars.train.size
-    (@outlook_by(yard, trip), turns_away, -trip.keep)
+    (@effort_by(yard, trip), turns_away, -trip.keep)
   })
 
   chosen = best else panic("an unfinished yard has a trip to make")
@@ -211,8 +211,8 @@ fn Solution.best_trip(self, yard: Yard) -> Trip {
     }
   } by {
     prove trips.has(other.trip)
-    prove other.distance(@efforts, now).couplings == @outlook_by(yard, other.trip).couplings
-    prove other.distance(@efforts, now).trips == @outlook_by(yard, other.trip).trips
+    prove other.distance(@efforts, now).couplings == @effort_by(yard, other.trip).couplings
+    prove other.distance(@efforts, now).trips == @effort_by(yard, other.trip).trips
   }
 
   chosen
@@ -250,7 +250,7 @@ fn next_move(yard: Yard, trip: Trip) -> Move {
 }
 
 // What it takes to finish, if this trip comes first.
-fn Solution.outlook_by(self, yard: Yard, trip: Trip) -> Outlook {
+fn Solution.effort_by(self, yard: Yard, trip: Trip) -> WideEffort {
   proved require any end in 0..@efforts.size {
     ends_at(yard.layout, @arrangements.keys(), yard.cars.train, yard.cars.sidings, trip, end)
   }
@@ -267,7 +267,7 @@ fn Solution.outlook_by(self, yard: Yard, trip: Trip) -> Outlook {
   at = @arrangements.position(after_trip(yard.cars, trip))
     else panic("the search reached everything")
   rest = @efforts[at]
-  Outlook {
+  WideEffort {
     couplings: Size(rest.couplings) + couplings_for(yard.cars, trip),
     trips: Size(rest.trips) + if trip.keep == yard.cars.train.size { 0 } else { 1 },
   }
