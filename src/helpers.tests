@@ -150,7 +150,7 @@ pub fn Player.shows_count(edit self, couplings: Size) -> Bool {
 // Whether the engine is in this siding, counting from 1, with just these cars behind it.
 pub fn Player.has_train(self, siding: Size, cars: Str) -> Bool {
   yard = @yard()
-  yard.is_pushed_in and yard.route + 1 == siding and yard.cars.train == cars_of(cars)
+  yard.is_pushed_in and yard.set_siding + 1 == siding and yard.cars.train == cars_of(cars)
 }
 
 // Opens the first yard, and then types the keys.

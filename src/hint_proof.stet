@@ -65,7 +65,7 @@ proof fn has_an_option(layout: Layout, keys: [Cars], efforts: [Effort], now: Pos
   claim every trip: Trip {
     if is_option(layout, now, trip) { is_plan(layout, keys, now, plan_for(keys, now, trip)) }
   } by {
-    if trip.siding != now.route {
+    if trip.siding != now.set_siding {
       after_move(layout, keys, efforts, now, 0, :throw_switches(trip.siding))
     }
   }
@@ -109,12 +109,12 @@ proof fn hint_is_fewest(solution: Solution, yard: Yard, next: Hint?) {
     reached_is_covered(solution, yard)
     (layout, efforts, now) = (yard.layout, solution.efforts, yard.position())
     count = solution.distance_by(yard, next).couplings
-    prove every keep in 0..=now.train.size + now.sidings[now.route].size {
-      if can_keep(layout, now.train, now.sidings, now.route, keep) {
-        trip_needs(keys, efforts, now.train, now.sidings, now.route, keep, count)
+    prove every keep in 0..=now.train.size + now.sidings[now.set_siding].size {
+      if can_keep(layout, now.train, now.sidings, now.set_siding, keep) {
+        trip_needs(keys, efforts, now.train, now.sidings, now.set_siding, keep, count)
       }
     } by {
-      plan = plan_for(keys, now, Trip { siding: now.route, keep })
+      plan = plan_for(keys, now, Trip { siding: now.set_siding, keep })
       ends_in_the_table(layout, keys, efforts, now, plan.trip)
       has_a_plan(layout, keys, efforts, now, plan)
     }
@@ -136,7 +136,7 @@ pub proof fn hints_keep_their_word(
   require solution.hint(yard) == hint, solution.hint(after) == next
   require after.position() == moved(yard.layout, yard.position(), hint.move)
   claim if hint.move is :pull_out or after.is_finished() {
-    after.route == hint.trip.siding and after.cars.train.size == hint.trip.keep
+    after.set_siding == hint.trip.siding and after.cars.train.size == hint.trip.keep
   }
 
   claim if next is some(second) {
@@ -183,7 +183,7 @@ proof fn keeps_to_its_trip(
     prove is_plan(layout, keys, next, plan)
     sets_out(layout, keys, efforts, now, next_plan.end)
   } else {
-    prove next.train + next.sidings[now.route] == now.train + now.sidings[now.route]
+    prove next.train + next.sidings[now.set_siding] == now.train + now.sidings[now.set_siding]
     prove is_plan(layout, keys, next, plan)
     prove is_plan(layout, keys, now, next_plan)
   }
@@ -203,8 +203,8 @@ proof fn finishes_at_its_end(
   require now.train != layout.order, next.train == layout.order
   require is_best_trip(layout, keys, efforts, now, trip)
 
-  claim next.route == trip.siding and next.train.size == trip.keep
+  claim next.set_siding == trip.siding and next.train.size == trip.keep
 
-  to_finish = Trip { siding: now.route, keep: next.train.size }
+  to_finish = Trip { siding: now.set_siding, keep: next.train.size }
   ends_in_the_table(layout, keys, efforts, now, to_finish)
 }

@@ -26,7 +26,7 @@ fn hold_hints_to_their_word(edit player: Player) {
     player.press(hinted_key(hint))
     has_left = hint.contains("pull out") or player.yard().is_finished()
     if has_left {
-      expect (player.yard().route + 1, player.yard().cars.train.size) == goal
+      expect (player.yard().set_siding + 1, player.yard().cars.train.size) == goal
     }
 
     promised = if has_left { none } else { goal }

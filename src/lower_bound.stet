@@ -123,16 +123,16 @@ spec fn is_settled(layout: Layout, keys: [Cars], efforts: [Effort]) -> Bool {
 }
 
 spec fn fits(layout: Layout, now: Position) -> Bool {
-  0 <= now.route < now.sidings.size == layout.siding_rooms.size
+  0 <= now.set_siding < now.sidings.size == layout.siding_rooms.size
     and (now.is_pushed_in or now.train.size <= layout.lead_room)
-    and now.train.size + now.sidings[now.route].size
-      <= layout.lead_room + layout.siding_rooms[now.route]
+    and now.train.size + now.sidings[now.set_siding].size
+      <= layout.lead_room + layout.siding_rooms[now.set_siding]
     and every at, siding in now.sidings { siding.size <= layout.siding_rooms[at] }
 }
 
 spec fn needs(layout: Layout, keys: [Cars], efforts: [Effort], now: Position, count: Int) -> Bool {
   fits(layout, now)
-    and siding_needs(layout, keys, efforts, now.train, now.sidings, now.route, count)
+    and siding_needs(layout, keys, efforts, now.train, now.sidings, now.set_siding, count)
 }
 
 // A move lowers what's needed by no more than it costs.
@@ -156,12 +156,12 @@ proof fn after_move(
   if is_allowed(layout, now, move) and move is :throw_switches(_) | :run_to(_) {
     // The train fits the lead, so the trip that changes nothing finds this arrangement in the
     // table.
-    prove can_keep(layout, now.train, now.sidings, now.route, now.train.size)
+    prove can_keep(layout, now.train, now.sidings, now.set_siding, now.train.size)
   } else {
     next = moved(layout, now, move)
 
     // Any other move leaves the same cars on the same track, so the same trips are possible.
-    prove next.train + next.sidings[next.route] == now.train + now.sidings[now.route]
+    prove next.train + next.sidings[next.set_siding] == now.train + now.sidings[now.set_siding]
   }
 }
 
@@ -195,7 +195,7 @@ proof fn at_finish(layout: Layout, keys: [Cars], efforts: [Effort], now: Positio
   claim if now.train == layout.order { count <= 0 }
 
   if now.train == layout.order {
-    prove can_keep(layout, now.train, now.sidings, now.route, now.train.size)
+    prove can_keep(layout, now.train, now.sidings, now.set_siding, now.train.size)
   }
 }
 

@@ -78,7 +78,7 @@ pub fn Play.is_in_play(self) -> Bool {
 pub fn Play.make(edit self, move: Move) {
   claim @has_tried(move, old @game)
 
-  from = @game.yard.route
+  from = @game.yard.set_siding
   @game.play(move) catch reason {
     @notice = :refused(reason)
     return
@@ -93,7 +93,7 @@ spec fn Play.has_tried(self, move: Move, before: Game) -> Bool {
   if before.yard.refusal(move) is some(reason) {
     @notice == :refused(reason) and @game == before
   } else {
-    @notice == :moved(move, before.yard.route) and @game.moves == before.moves + [move]
+    @notice == :moved(move, before.yard.set_siding) and @game.moves == before.moves + [move]
   }
 }
 
@@ -115,13 +115,13 @@ pub fn Play.choose_siding(edit self, siding: Size) {
 
 // Sets the switches for the siding above (-1) or below (1).
 pub fn Play.throw_switches_by(edit self, step: Int) {
-  claim if Size.of((old @game).yard.route + step) is some(siding) {
+  claim if Size.of((old @game).yard.set_siding + step) is some(siding) {
     @has_tried(:throw_switches(siding), old @game)
   } else {
     @notice == :refused(:no_such_siding) and @game == old @game
   }
 
-  if Size.of(@game.yard.route + step) is some(siding) {
+  if Size.of(@game.yard.set_siding + step) is some(siding) {
     @make(:throw_switches(siding))
   } else {
     @notice = :refused(:no_such_siding)

@@ -31,7 +31,7 @@ pub fn draw(edit frame: Frame, play: Play, replay: Replay) {
     words.verdict(game.couplings(), play.par)
   } else if game.moves.last() is some(move) {
     before = game.start.after_all(game.moves[..game.moves.size - 1])
-    words.moved(move, before.route, game.yard)
+    words.moved(move, before.set_siding, game.yard)
   } else {
     "This is how the yard started."
   }

@@ -5,7 +5,7 @@ part of yard
 pub spec data Position {
   train: List<Car>,
   sidings: List<List<Car>>,
-  route: Int,
+  set_siding: Int,
   is_pushed_in: Bool,
 }
 
@@ -13,33 +13,33 @@ pub spec fn Yard.position(self) -> Position {
   Position {
     train: @cars.train,
     sidings: @cars.sidings,
-    route: @route,
+    set_siding: @set_siding,
     is_pushed_in: @is_pushed_in,
   }
 }
 
 pub spec fn is_allowed(layout: Layout, now: Position, move: Move) -> Bool {
   if now.train == layout.order { return false }
-  if not (0 <= now.route < now.sidings.size == layout.siding_rooms.size) { return false }
-  standing = now.sidings[now.route].size
+  if not (0 <= now.set_siding < now.sidings.size == layout.siding_rooms.size) { return false }
+  standing = now.sidings[now.set_siding].size
   match move {
     :throw_switches(siding) => not now.is_pushed_in and siding < now.sidings.size
     :push_in => not now.is_pushed_in
     :couple => now.is_pushed_in and standing > 0
     :uncouple =>
-      now.is_pushed_in and now.train.size > 0 and standing < layout.siding_rooms[now.route]
+      now.is_pushed_in and now.train.size > 0 and standing < layout.siding_rooms[now.set_siding]
     :pull_out => now.is_pushed_in and now.train.size <= layout.lead_room
     :run_to(siding) => now.is_pushed_in
       and now.train.size <= layout.lead_room
       and siding < now.sidings.size
-      and siding != now.route
+      and siding != now.set_siding
   }
 }
 
 // What the player is told about the position by each reason for a refusal.
 pub spec fn is_true_of(reason: Refusal, layout: Layout, now: Position) -> Bool {
-  if not (0 <= now.route < now.sidings.size == layout.siding_rooms.size) { return false }
-  standing = now.sidings[now.route].size
+  if not (0 <= now.set_siding < now.sidings.size == layout.siding_rooms.size) { return false }
+  standing = now.sidings[now.set_siding].size
   match reason {
     :finished => now.train == layout.order
     :no_such_siding => true  // This one is about the move alone.
@@ -48,7 +48,7 @@ pub spec fn is_true_of(reason: Refusal, layout: Layout, now: Position) -> Bool {
     :uncouple_on_lead => not now.is_pushed_in and now.train.size > 0
     :nothing_to_couple => now.is_pushed_in and standing == 0
     :nothing_to_uncouple => now.train.size == 0
-    :siding_full => now.is_pushed_in and standing == layout.siding_rooms[now.route]
+    :siding_full => now.is_pushed_in and standing == layout.siding_rooms[now.set_siding]
     :lead_too_short => now.is_pushed_in and now.train.size > layout.lead_room
   }
 }
@@ -60,7 +60,7 @@ pub spec fn stands_in_the_way(reason: Refusal, move: Move, now: Position) -> Boo
     :no_such_siding =>
       move is :throw_switches(siding) | :run_to(siding) and siding >= now.sidings.size
     :switches_occupied => move is :throw_switches(_)
-    :already_in_siding => move is :push_in or (move is :run_to(siding) and siding == now.route)
+    :already_in_siding => move is :push_in or (move is :run_to(siding) and siding == now.set_siding)
     :couple_on_lead | :nothing_to_couple => move is :couple
     :uncouple_on_lead | :nothing_to_uncouple | :siding_full => move is :uncouple
     :already_on_lead | :lead_too_short => move is :pull_out | :run_to(_)
@@ -69,19 +69,19 @@ pub spec fn stands_in_the_way(reason: Refusal, move: Move, now: Position) -> Boo
 
 pub spec fn moved(layout: Layout, now: Position, move: Move) -> Position {
   if not is_allowed(layout, now, move) { return now }
-  standing = now.sidings[now.route]
+  standing = now.sidings[now.set_siding]
   match move {
-    :throw_switches(siding) | :run_to(siding) => Position { ..now, route: siding }
+    :throw_switches(siding) | :run_to(siding) => Position { ..now, set_siding: siding }
     :push_in => Position { ..now, is_pushed_in: true }
     :couple => Position {
       ..now,
       train: now.train + standing,
-      sidings: now.sidings.with_item_at(now.route, []),
+      sidings: now.sidings.with_item_at(now.set_siding, []),
     }
     :uncouple => Position {
       ..now,
       train: now.train[..now.train.size - 1],
-      sidings: now.sidings.with_item_at(now.route, now.train[now.train.size - 1..] + standing),
+      sidings: now.sidings.with_item_at(now.set_siding, now.train[now.train.size - 1..] + standing),
     }
     :pull_out => Position { ..now, is_pushed_in: false }
   }

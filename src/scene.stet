@@ -9,7 +9,7 @@ import ./yard { Car, Yard }
 // The gap between a train that has pushed in and the cars that it hasn't coupled to.
 const standoff = 2
 
-// The route that's set has a different rail as well as a different color, for terminals with none.
+// The track that's set has a different rail as well as a different color, for terminals with none.
 data Rail {
   style: Style,
   level: Str,
@@ -54,10 +54,10 @@ pub fn draw(edit frame: Frame, plan: TrackPlan, yard: Yard, motion: Motion) {
   }
 
   for siding in 0..yard.cars.sidings.size {
-    if siding != yard.route { draw_track(edit frame, plan, siding, idle_rail) }
+    if siding != yard.set_siding { draw_track(edit frame, plan, siding, idle_rail) }
   }
 
-  draw_track(edit frame, plan, yard.route, set_rail)
+  draw_track(edit frame, plan, yard.set_siding, set_rail)
   draw_lead(edit frame, plan, yard)
 
   // Where the tracks are close, the smoke reaches the next one, so it goes behind what stands
@@ -82,7 +82,7 @@ spec fn stands_at(plan: TrackPlan, yard: Yard, car: Car, column: Int, row: Int) 
 spec fn is_clear(plan: TrackPlan, yard: Yard, end: Int, row: Int) -> Bool {
   every siding, cars in yard.cars.sidings {
     end <= plan.exact_stop(siding) - cars.size * plan.scale.width
-      or (siding != yard.route and (row - plan.exact_row(siding)).abs() >= plan.scale.height)
+      or (siding != yard.set_siding and (row - plan.exact_row(siding)).abs() >= plan.scale.height)
   }
 }
 
@@ -131,7 +131,7 @@ fn draw_siding(edit frame: Frame, plan: TrackPlan, yard: Yard, siding: Size) {
 
   frame.put(stop, row - 1, "▐", paint.ink(160))
   frame.put(stop, row, "▟", paint.faint)
-  is_set = siding == yard.route
+  is_set = siding == yard.set_siding
   key_style = if is_set {
     Style { ..set_rail.style, bold: true, reverse: true }
   } else {
@@ -145,7 +145,7 @@ fn draw_siding(edit frame: Frame, plan: TrackPlan, yard: Yard, siding: Size) {
 fn engine_column(plan: TrackPlan, yard: Yard, motion: Motion) -> Int {
   proved require plan.layout == yard.layout and motion.suits(yard)
   claim result + plan.scale.train_width(yard.cars.train.size)
-    <= plan.exact_stop(yard.route) - yard.standing().size * plan.scale.width
+    <= plan.exact_stop(yard.set_siding) - yard.standing().size * plan.scale.width
 
   in_siding = pushed_in_column(plan, yard)
   match motion.phase {
@@ -158,13 +158,13 @@ fn engine_column(plan: TrackPlan, yard: Yard, motion: Motion) -> Int {
 
 fn pushed_in_column(plan: TrackPlan, yard: Yard) -> Int {
   standing = yard.standing().size
-  rear = plan.buffer_stop(yard.route) - standing * plan.scale.width
+  rear = plan.buffer_stop(yard.set_siding) - standing * plan.scale.width
   rear - plan.scale.train_width(yard.cars.train.size) - if standing > 0 { standoff } else { 0 }
 }
 
 // The smoke trails from the chimney, away from where the train is going.
 fn draw_smoke(edit frame: Frame, plan: TrackPlan, yard: Yard, front: Int, motion: Motion) {
-  row = plan.rail_row(yard.route, front + plan.scale.width / 2) - plan.scale.height
+  row = plan.rail_row(yard.set_siding, front + plan.scale.width / 2) - plan.scale.height
   drift = if motion.phase is :pushing { -1 } else { 1 }
   for at, puff in ["▓", "▒", "▒", "░", "░", "░"] {
     is_gap = (at - motion.tick / 2).floor_mod(3) == 0
@@ -175,11 +175,11 @@ fn draw_smoke(edit frame: Frame, plan: TrackPlan, yard: Yard, front: Int, motion
 // Each vehicle stays level, at the height of the rail under its middle.
 fn draw_train(edit frame: Frame, plan: TrackPlan, yard: Yard, front: Int) {
   scale = plan.scale
-  engine_row = plan.rail_row(yard.route, front + scale.width / 2)
+  engine_row = plan.rail_row(yard.set_siding, front + scale.width / 2)
   rolling_stock.draw_engine(edit frame, front, engine_row, scale)
   for at, car in yard.cars.train {
     column = front + scale.train_width(at)
-    row = plan.rail_row(yard.route, column + scale.width / 2)
+    row = plan.rail_row(yard.set_siding, column + scale.width / 2)
     rolling_stock.draw_car(edit frame, column, row, car, scale, is_coupled: true)
   }
 }

@@ -50,7 +50,7 @@ fn sightings(grid: Grid, car_width: Size) -> List<Sighting> {
 // The tracks with nothing on them.
 fn bare_tracks(plan: TrackPlan, yard: Yard, columns: Size, rows: Size) -> Grid {
   var frame = Frame.new((columns, rows))
-  draw_track(edit frame, plan, yard.route, set_rail)
+  draw_track(edit frame, plan, yard.set_siding, set_rail)
   grid_of(frame.text())
 }
 
@@ -80,7 +80,7 @@ fn expect_true_picture(yard: Yard, motion: Motion, columns: Size, rows: Size) {
     here = standing.filter(sighting => sighting.row == row)
     expect here.map(sighting => sighting.car) == cars
     expect here.all(sighting => sighting.column < stop)
-    if siding == yard.route {
+    if siding == yard.set_siding {
       expect cell(tracks, stop - 1, row + 1) != ' ' and rear < stop
       expect here.all(sighting => sighting.column - rear >= plan.scale.width)
     }

@@ -86,7 +86,7 @@ pub fn Solution.fewest_couplings(self, yard: Yard) -> Size {
 
   proof has_a_way_out(yard.layout, yard.position())
   var fewest: Size? = none
-  trips = trips_into(yard.layout, yard.cars, yard.route)
+  trips = trips_into(yard.layout, yard.cars, yard.set_siding)
   for done, trip in trips {
     invariant every seen in trips[..done] {
       fewest is some(count)
@@ -199,7 +199,7 @@ fn Solution.best_trip(self, yard: Yard) -> Trip {
   proof has_an_option(yard.layout, @arrangements.keys(), @efforts, yard.position())
   trips = options(yard)
   best = trips.min_by(trip => {
-    turns_away = trip.siding != yard.route or trip.keep == yard.cars.train.size
+    turns_away = trip.siding != yard.set_siding or trip.keep == yard.cars.train.size
     (@effort_by(yard, trip), turns_away, -trip.keep)
   })
 
@@ -224,7 +224,7 @@ fn options(yard: Yard) -> List<Trip> {
     result.has(trip) == is_option(yard.layout, yard.position(), trip)
   }
 
-  if yard.is_pushed_in { return trips_into(yard.layout, yard.cars, yard.route) }
+  if yard.is_pushed_in { return trips_into(yard.layout, yard.cars, yard.set_siding) }
   var trips = List<Trip>()
   for siding in 0..yard.cars.sidings.size {
     invariant every trip: Trip {
@@ -243,7 +243,7 @@ fn options(yard: Yard) -> List<Trip> {
 fn next_move(yard: Yard, trip: Trip) -> Move {
   claim result == first_move(yard.position(), trip)
 
-  if trip.siding != yard.route { return :throw_switches(trip.siding) }
+  if trip.siding != yard.set_siding { return :throw_switches(trip.siding) }
   if not yard.is_pushed_in { return :push_in }
   if trip.keep > yard.cars.train.size { return :couple }
   if trip.keep < yard.cars.train.size { :uncouple } else { :pull_out }

@@ -166,7 +166,7 @@ test "the starts with a par are just those that take the player that many coupli
   start = yard_of(lead: 2, order: "BTC", sidings: [(2, "CT"), (2, "B."), (1, "")])
   solution = solve(start) else panic("it can be finished")
   starts = reachable_from(start).filter(yard => {
-    yard.cars.train.is_empty() and yard.route == 0 and not yard.is_pushed_in
+    yard.cars.train.is_empty() and yard.set_siding == 0 and not yard.is_pushed_in
   })
 
   par = each(2..=4)

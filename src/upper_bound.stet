@@ -66,11 +66,11 @@ spec fn is_attained(layout: Layout, keys: [Cars], efforts: [Effort]) -> Bool {
 // A trip that can come next, or that can be the one under way.
 spec fn is_option(layout: Layout, now: Position, trip: Trip) -> Bool {
   can_keep(layout, now.train, now.sidings, trip.siding, trip.keep)
-    and if now.is_pushed_in { trip.siding == now.route } else { trip.keep != now.train.size }
+    and if now.is_pushed_in { trip.siding == now.set_siding } else { trip.keep != now.train.size }
 }
 
 spec fn first_move(now: Position, trip: Trip) -> Move {
-  if trip.siding != now.route { return :throw_switches(trip.siding) }
+  if trip.siding != now.set_siding { return :throw_switches(trip.siding) }
   if not now.is_pushed_in { return :push_in }
   if trip.keep > now.train.size { return :couple }
   if trip.keep < now.train.size { :uncouple } else { :pull_out }
@@ -119,7 +119,7 @@ spec fn is_enough(
   count: Int,
 ) -> Bool {
   any plan: Plan {
-    plan.trip.siding == now.route
+    plan.trip.siding == now.set_siding
       and ends_at(layout, keys, now.train, now.sidings, plan.trip, plan.end)
       and plan.distance(efforts, now).couplings <= count
   }
@@ -167,8 +167,8 @@ proof fn has_a_way_out(layout: Layout, now: Position) {
     layout,
     now.train,
     now.sidings,
-    now.route,
-    min(now.train.size + now.sidings[now.route].size, layout.lead_room),
+    now.set_siding,
+    min(now.train.size + now.sidings[now.set_siding].size, layout.lead_room),
   )
 }
 
@@ -215,7 +215,7 @@ proof fn sets_out(layout: Layout, keys: [Cars], efforts: [Effort], now: Position
 // good.
 proof fn has_a_plan(layout: Layout, keys: [Cars], efforts: [Effort], now: Position, visit: Plan) {
   require is_exact(layout, keys, efforts), now.train != layout.order
-  require visit.trip.siding == now.route,
+  require visit.trip.siding == now.set_siding,
     ends_at(layout, keys, now.train, now.sidings, visit.trip, visit.end)
   claim any plan: Plan {
     is_plan(layout, keys, now, plan)
@@ -277,7 +277,7 @@ proof fn bounds_meet(layout: Layout, keys: [Cars], efforts: [Effort], now: Posit
 
   nothing_beats(layout, keys, efforts, now, count)
   prove every visit: Plan {
-    if visit.trip.siding == now.route
+    if visit.trip.siding == now.set_siding
         and ends_at(layout, keys, now.train, now.sidings, visit.trip, visit.end) {
       any plan: Plan {
         is_plan(layout, keys, now, plan)
@@ -305,7 +305,7 @@ proof fn table_is_fewest(layout: Layout, keys: [Cars], efforts: [Effort], now: P
   claim is_fewest(layout, now, efforts[at].couplings)
 
   // The trip that changes nothing leads to that entry.
-  stay = Plan { trip: Trip { siding: now.route, keep: now.train.size }, end: at }
+  stay = Plan { trip: Trip { siding: now.set_siding, keep: now.train.size }, end: at }
   prove ends_at(layout, keys, now.train, now.sidings, stay.trip, stay.end)
   prove stay.distance(efforts, now).couplings == efforts[at].couplings
   bounds_meet(layout, keys, efforts, now, efforts[at].couplings)

@@ -9,7 +9,7 @@ pub fn couplings(count: Int) -> Text { count.with_noun("coupling", "couplings") 
 
 // `yard` is the yard after the move, and `from` is where the switches were set before it.
 pub fn moved(move: Move, from: Size, yard: Yard) -> Text {
-  siding = yard.route + 1
+  siding = yard.set_siding + 1
   train = if yard.cars.train.is_empty() { "no cars" } else { cars(yard.cars.train.size) }
   match move {
     :throw_switches(_) => "The switches are set for siding {siding}."
@@ -32,7 +32,7 @@ pub table undone(step: Step) -> Text {
 }
 
 pub fn refused(reason: Refusal, yard: Yard) -> Text {
-  siding = yard.route + 1
+  siding = yard.set_siding + 1
   match reason {
     :finished => "The train has left. Undo brings it back."
     :no_such_siding => "There's no such siding. This yard has {yard.cars.sidings.size}."

@@ -51,10 +51,10 @@ pub type Refusal =
 pub type Yard {
   pub readonly layout: Layout,
   pub readonly cars: Cars,
-  pub readonly route: Size,  // The siding that the switches are set for.
+  pub readonly set_siding: Size,  // The siding that the switches are set for.
   pub readonly is_pushed_in: Bool,
 }
-  claim @route < @cars.sidings.size == @layout.siding_rooms.size
+  claim @set_siding < @cars.sidings.size == @layout.siding_rooms.size
 
   // No track is overfilled. A train that has pushed in may be longer than the lead.
   claim every at, siding in @cars.sidings { siding.size <= @layout.siding_rooms[at] }
@@ -67,11 +67,11 @@ pub fn Yard.of(take layout: Layout, take sidings: List<List<Car>>) -> Yard? {
     if siding.size > layout.siding_rooms[at] { return none }
   }
 
-  Yard { layout, cars: Cars { train: [], sidings }, route: 0, is_pushed_in: false }
+  Yard { layout, cars: Cars { train: [], sidings }, set_siding: 0, is_pushed_in: false }
 }
 
 // The cars that stand in the siding that the switches are set for.
-pub fn Yard.standing(self) -> [Car] { @cars.sidings[@route] }
+pub fn Yard.standing(self) -> [Car] { @cars.sidings[@set_siding] }
 
 pub fn Yard.is_finished(self) -> Bool { @cars.train == @layout.order }
 
@@ -90,9 +90,9 @@ pub fn Yard.refusal(self, move: Move) -> Refusal? {
     :couple if @standing().is_empty() => :nothing_to_couple
     :uncouple if @cars.train.is_empty() => :nothing_to_uncouple
     :uncouple if not @is_pushed_in => :uncouple_on_lead
-    :uncouple if @standing().size >= @layout.siding_rooms[@route] => :siding_full
+    :uncouple if @standing().size >= @layout.siding_rooms[@set_siding] => :siding_full
     :pull_out | :run_to(_) if not @is_pushed_in => :already_on_lead
-    :run_to(siding) if siding == @route => :already_in_siding
+    :run_to(siding) if siding == @set_siding => :already_in_siding
     :pull_out | :run_to(_) if @cars.train.size > @layout.lead_room => :lead_too_short
     else => none
   }
@@ -106,23 +106,24 @@ pub fn Yard.after(self, move: Move) -> Yard {
 
   // Cars never pass through each other, vanish or appear: those on the engine's track keep their
   // order, and those on the other tracks aren't touched.
-  claim result.cars.train + result.cars.sidings[@route] == @cars.train + @cars.sidings[@route]
-  claim every at, siding in @cars.sidings { at == @route or result.cars.sidings[at] == siding }
+  claim result.cars.train + result.cars.sidings[@set_siding]
+    == @cars.train + @cars.sidings[@set_siding]
+  claim every at, siding in @cars.sidings { at == @set_siding or result.cars.sidings[at] == siding }
 
   if @refusal(move) is not none { return self }
-  var cars = copy @cars, route = @route, is_pushed_in = @is_pushed_in
+  var cars = copy @cars, set_siding = @set_siding, is_pushed_in = @is_pushed_in
   match move {
-    :throw_switches(siding) | :run_to(siding) => route = siding
+    :throw_switches(siding) | :run_to(siding) => set_siding = siding
     :push_in => is_pushed_in = true
-    :couple => cars.train.append(replace(edit cars.sidings[route], []))
+    :couple => cars.train.append(replace(edit cars.sidings[set_siding], []))
     :uncouple => {
       last = cars.train.pop() else panic("an engine alone can't uncouple")
-      cars.sidings[route].insert(0, last)
+      cars.sidings[set_siding].insert(0, last)
     }
     :pull_out => is_pushed_in = false
   }
 
-  Yard { layout: copy @layout, cars, route, is_pushed_in }
+  Yard { layout: copy @layout, cars, set_siding, is_pushed_in }
 }
 
 pub fn Yard.after_all(self, moves: [Move]) -> Yard {

@@ -56,7 +56,7 @@ test "a run takes the train into another siding, even a full one, and leaves eve
   loaded = after_all([:throw_switches(1), :push_in, :couple])
   siding = each(0, 2)
   yard = loaded.after(:run_to(siding))
-  expect yard.route == siding and yard.is_pushed_in and yard.cars == loaded.cars
+  expect yard.set_siding == siding and yard.is_pushed_in and yard.cars == loaded.cars
 }
 
 test "a run needs another siding to go to, and then room on the lead" {
