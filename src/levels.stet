@@ -1,4 +1,5 @@
-// The yards on offer, from the easiest to the hardest.
+// A yard as the game offers it, and the twelve that are on the list, from the easiest to the
+// hardest. dealer.stet makes the fresh ones.
 import ./grades { FreshYard }
 import ./yard { Yard, yard_of }
 

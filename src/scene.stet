@@ -97,6 +97,10 @@ fn draw_track(edit frame: Frame, plan: TrackPlan, siding: Size, rail: Rail) {
       frame.put(column, row, if is_mark { rail.mark } else { rail.level }, rail.style)
     } else {
       corners = if next_row > row { rail.down } else { rail.up }
+
+      // Only a step down can need a fork. A yard has at most four sidings, so at most one lies
+      // above the lead. Its track steps up where they all part, and the set track is drawn over
+      // that cell.
       is_fork = next_row > row and plan.rail_row(siding - 1, column) == row
       frame.put(column, row, if is_fork { rail.fork } else { corners[0] }, rail.style)
       frame.put(column, next_row, corners[1], rail.style)
