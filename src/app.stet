@@ -111,7 +111,7 @@ pub fn App.count_in_play(self) -> Size {
 
 // The yard that's selected on the menu. If that's a fresh one, this deals it.
 fn App.selected_level(self) -> Level {
-  claim @is_selected(result)
+  claim @is_selected(result) and not result.start.is_finished()
 
   match @menu {
     :list => levels.all[@selected]
@@ -124,7 +124,7 @@ pub fn App.open_selected(edit self) {
   proved require @play is none
   claim @has_same_attempts(old self) and @has_same_selection(old self)
   claim @play is some(opened) and @is_selected(opened.level)
-  claim @is_as_left(old self)
+  claim @is_as_left(old self) and not @has_finish()
   claim every level: Level {
     @is_open(level) or identical(@set_aside.get(level), (old @set_aside).get(level))
   }
@@ -174,7 +174,11 @@ pub fn App.act(edit self, action: Action) {
     @has_recorded(old self)
   }
 
+  claim @saving == if @has_finish() and not (old self).has_finish() { :due } else { old @saving }
   claim @play?.level == (old @play)?.level and @has_same_selection(old self)
+  claim if action is :animate | :control_replay(_) | :close_replay {
+    @play?.game == (old @play)?.game and @has_same_attempts(old self)
+  }
 
   edit play = @play else panic("a yard is open")
   was_finished = play.is_finished()

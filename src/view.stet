@@ -131,6 +131,7 @@ fn handle_screen_keys(edit app: App, key: Key) {
 // A timer only runs while something is moving, so an idle screen takes no work.
 fn run_timers(edit app: App) {
   claim app.play?.game == (old app).play?.game and app.play?.level == (old app).play?.level
+  claim identical(app.scores, old app.scores) and app.has_same_attempts(old app)
 
   if app.play is some(play) and play.is_moving() and ui.every("motion", motion.tick_time) {
     app.act(:animate)
