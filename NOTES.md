@@ -26,6 +26,11 @@ None.
 
 ## Other rules
 
+### Keys
+- `Space` and `→` on the list do what `Enter` does. In a yard, `Backspace` does what `z` does, `Esc` what
+  `y` does, and `Enter` what `n` does.
+- The help holds a train or a replay still, and the key that closes it does nothing else.
+
 ### Moves
 - Cars of one kind are interchangeable, and so are all the spares.
 - Cars can't be left on the lead. Those that are left in a siding join the ones there at no cost.

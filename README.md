@@ -131,7 +131,8 @@ These are proved:
 - No siding is left with more cars than it holds, and no train pulls out onto a lead that's too short.
 - A move is refused exactly when the rules in src/rulebook.stet forbid it, and then neither the cars
   nor the count change. The reason is about that move, and is true while it's on show.
-- A run ends where its three single moves would, and changes neither the count nor any track's cars.
+- A run ends where its three single moves would. It never changes the count, the train's cars or
+  those in any siding.
 - One undo takes back one move, run or restart, and leaves the game as it was before that. A restart
   with no moves to clear leaves the game alone.
 
@@ -160,7 +161,7 @@ engine alone on the lead.
 These are only tested:
 - Each of the twelve passes the solver's check.
 - All 2,997 fresh yards can be dealt, keep to their limits, and are the yards that they always were.
-- No two yards are exactly alike, or share the name that their scores go by.
+- No fresh yard is exactly like any other yard, and no two yards share the name that scores go by.
 - Hard 1 to 50 each open within two seconds, and take under 250 MB when they're all in play.
 - The Fresh yards screen has the right numbers, pars, bests and counts, and takes typing rightly.
 
